@@ -1,0 +1,49 @@
+// The part of a reach that never changes: its banks and its current.
+import ./square { Square }
+
+pub const columns = 10
+pub const rows = 6
+
+pub table Direction | dx: Int | dy: Int | degrees: Int {
+  right             | 1       | 0       | 0
+  down              | 0       | 1       | 90
+  left              | -1      | 0       | 180
+  up                | 0       | -1      | 270
+}
+
+// `beyond` is the river past either end of the reach. Nothing can go there, but it isn't a bank.
+pub type Ground = bank | beyond | still | current(Direction)
+
+pub type Chart { grounds: List<Ground> } where grounds.size == rows * columns
+
+// Reads a picture that has a line for each row.
+pub fn Chart.new(picture: Str) -> Chart {
+  lines = picture.lines()
+  if lines.any(line => line.size != columns) { panic("the chart is the wrong width") }
+  Chart { grounds: lines.flat_map(line => line.bytes.map(ground_for)) }
+}
+
+fn ground_for(mark: u8) -> Ground {
+  match mark {
+    '#' => :bank
+    '.' => :still
+    '<' => :current(:left)
+    '^' => :current(:up)
+    'v' => :current(:down)
+    else => panic("the chart has an unknown mark")
+  }
+}
+
+pub fn Chart.at(self, square: Square) -> Ground {
+  if not (0 <= square.y < rows) { return :bank }
+  if not (0 <= square.x < columns) { return :beyond }
+  @grounds[square.y * columns + square.x]
+}
+
+pub fn Chart.is_water(self, square: Square) -> Bool { @at(square) is :still | :current(_) }
+
+// Where the current leads from a square, if there's one there.
+pub fn Chart.downstream_of(self, square: Square) -> Square? {
+  :current(direction) = @at(square) else return none
+  square.shifted(direction.dx, direction.dy)
+}

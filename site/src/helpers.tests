@@ -1,0 +1,19 @@
+// Charts that several files' tests use.
+
+pub const pond = """
+  ..........
+  ..........
+  ..........
+  ..........
+  ..........
+  ..........
+  """
+
+pub const bays = """
+  ##..##...#
+  ##..###..#
+  ..........
+  <<<<<<<<<<
+  <<<<<<<<<<
+  ##########
+  """

@@ -1,0 +1,92 @@
+// Where every boat and bird is. Only this file can move one, so nothing can ever run aground or
+// land on something else.
+import ./chart { Chart }
+import ./square { Square }
+
+// A boat covers two squares. Its ends are alike, and the bow is whichever led the last stroke.
+pub data Boat { bow: Square, stern: Square }
+
+pub fn Boat.covers(self, square: Square) -> Bool { @bow == square or @stern == square }
+
+pub fn Boat.steps_to(self, square: Square) -> Int {
+  min(@bow.steps_to(square), @stern.steps_to(square))
+}
+
+// The nearer end leads, and the other follows into the square that it left.
+pub fn Boat.rowed_to(self, to: Square) -> Boat {
+  Boat { bow: to, stern: if @bow.is_beside(to) { @bow } else { @stern } }
+}
+
+pub table Family | title: Str | letter: Str {
+  alder          | "Alder"    | "A"
+  bulrush        | "Bulrush"  | "B"
+  clover         | "Clover"   | "C"
+}
+
+// Birds are numbered from 1 within their family.
+pub data Bird { family: Family, number: Int, is_adult: Bool }
+
+pub fn Bird.tag(self) -> Text { "{@family.letter}{@number}" }
+
+// `birds[i]` is at `places[i]`.
+pub type River {
+  pub readonly chart: Chart,
+  pub readonly boats: List<Boat> = [],
+  pub readonly birds: List<Bird> = [],
+  pub readonly places: List<Square> = [],
+}
+  claim @places.size == @birds.size
+  // Everything is afloat, and each boat is in one piece.
+  claim every place in @places { @chart.is_water(place) }
+  claim every boat in @boats {
+    @chart.is_water(boat.bow) and @chart.is_water(boat.stern) and boat.bow.is_beside(boat.stern)
+  }
+  // No square holds two things.
+  claim every i in 0..@places.size {
+    every j in 0..i { @places[i] != @places[j] }
+  }
+  claim every boat in @boats {
+    every place in @places { not boat.covers(place) }
+  }
+  claim every i, boat in @boats {
+    every j, other in @boats {
+      i == j or not (boat.covers(other.bow) or boat.covers(other.stern))
+    }
+  }
+
+pub fn River.new(chart: Chart) -> River { River { chart } }
+
+pub fn River.add_boat(edit self, boat: Boat) {
+  if not boat.bow.is_beside(boat.stern) { panic("the boat's ends are apart") }
+  if not (@is_free(boat.bow) and @is_free(boat.stern)) { panic("the boat has no room") }
+  @boats.push(boat)
+}
+
+pub fn River.add_bird(edit self, family: Family, is_adult: Bool, place: Square) {
+  if not @is_free(place) { panic("the bird has no room") }
+  number = @birds.count(bird => bird.family == family) + 1
+  @birds.push(Bird { family, number, is_adult })
+  @places.push(place)
+}
+
+pub fn River.has_boat_at(self, square: Square) -> Bool { @boats.any(boat => boat.covers(square)) }
+
+pub fn River.is_free(self, square: Square) -> Bool {
+  @chart.is_water(square) and not @has_boat_at(square) and not @places.has(square)
+}
+
+pub fn River.can_row(self, boat: Int, to: Square) -> Bool {
+  0 <= boat < @boats.size and @boats[boat].steps_to(to) == 1 and @is_free(to)
+}
+
+pub fn River.row(edit self, boat: Int, to: Square) {
+  require @can_row(boat, to)
+
+  @boats[boat] = @boats[boat].rowed_to(to)
+}
+
+pub fn River.move_bird(edit self, bird: Int, to: Square) {
+  proved require 0 <= bird < @places.size and (to == @places[bird] or @is_free(to))
+
+  @places[bird] = to
+}
