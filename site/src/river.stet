@@ -69,6 +69,15 @@ pub fn River.add_bird(edit self, family: Family, is_adult: Bool, place: Square) 
   @places.push(place)
 }
 
+pub fn River.places_where(self, is_wanted: pure fn(Bird) -> Bool) -> List<Square> {
+  var found = List<Square>()
+  for i, bird in @birds {
+    if is_wanted(bird) { found.push(@places[i]) }
+  }
+
+  found
+}
+
 pub fn River.has_boat_at(self, square: Square) -> Bool { @boats.any(boat => boat.covers(square)) }
 
 pub fn River.is_free(self, square: Square) -> Bool {

@@ -1,0 +1,46 @@
+import ./helpers { bays, pond }
+import ./layout { lay_out }
+
+// Where the birds end up, if the first boat has just been rowed to where it is.
+fn after(picture: Str, boats: Str, birds: Str) -> Text {
+  var river = lay_out(picture, boats, birds)
+  rowed = copy river.boats.first()
+  _ = react(edit river, rowed)
+  river.places.map(place => place.name()).join(" ")
+}
+
+test "a boat startles the adults within two steps of either end" {
+  expect after(pond, "d3-e3", "A:g3") == "i3"
+  expect after(pond, "e3-d3", "A:g3") == "i3"
+  expect after(pond, "d3-e3", "A:h3 B:g4") == "h3 g4"
+}
+
+test "a boat that lies still startles nobody" { expect after(pond, "a1-b1 f3-g3", "A:h3") == "h3" }
+
+test "adults choose in turn, so the first can take the second's square" {
+  expect after(pond, "b3-c3", "B:c4") == "e4"
+  expect after(pond, "b3-c3", "A:d3 B:c4 C:f3") == "e4 d5 f3"
+}
+
+test "a cygnet follows its own parent, and has no fear of boats" {
+  expect after(pond, "b3-c3", "A:d3 a:d4") == "f3 f4"
+  expect after(pond, "b3-c3", "A:f3 a:e3") == "f3 e3"
+  expect after(pond, "", "A:j3 a:d3 B:c3") == "j3 f3 c3"
+}
+
+test "the current carries a whole line of resting birds by one square" {
+  expect after(bays, "", "A:f4 A:e4 a:d4") == "e4 d4 c4"
+}
+
+test "a bird doesn't drift in still water, into a boat or off the reach" {
+  expect after(bays, "h1-i1 c4-c5", "A:f3 B:d4 C:a4") == "f3 d4 a4"
+}
+
+test "a bird that has fled or followed doesn't drift as well" {
+  expect after(bays, "b4-c4", "A:d4 a:d5") == "f4 f5"
+}
+
+test "a startled adult that stays put holds its place against the current" {
+  expect after(bays, "j3-i3 h5-h4", "A:j5") == "j5"
+  expect after(bays, "a3-b3 h5-h4", "A:j5") == "i5"
+}
