@@ -1,5 +1,6 @@
 // Sets out a river from the short notation that the reaches and the tests are written in.
 import ./chart { Chart }
+import ./game { Stroke }
 import ./river { Boat, Family, River }
 import ./square { square }
 
@@ -19,4 +20,13 @@ pub fn lay_out(picture: Str, boats: Str, birds: Str) -> River {
   }
 
   river
+}
+
+// A stroke is a boat's number and the square that it rows to, as "1:c3", or else "hold".
+pub fn route(strokes: Str) -> List<Stroke> { strokes.words().list().map(stroke) }
+
+fn stroke(word: Str) -> Stroke {
+  if word == "hold" { return :hold }
+  number = word[..1].to_int() else panic("no such boat")
+  :row(number - 1, square(word[2..]))
 }

@@ -89,7 +89,7 @@ pub fn River.can_row(self, boat: Int, to: Square) -> Bool {
 }
 
 pub fn River.row(edit self, boat: Int, to: Square) {
-  require @can_row(boat, to)
+  proved require @can_row(boat, to)
 
   @boats[boat] = @boats[boat].rowed_to(to)
 }

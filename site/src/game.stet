@@ -1,0 +1,87 @@
+// One attempt at a reach: the strokes so far, and who has been counted.
+import ./pens { family_pen }
+import ./reactions { Reaction, react }
+import ./river { Bird, Family, River }
+import ./square { Square }
+
+// To hold water is to keep every boat still, and it costs a stroke like any other.
+pub type Stroke = row(boat: Int, to: Square) | hold
+
+pub type Game {
+  pub readonly river: River,
+  pub readonly strokes: List<Stroke> = [],
+  // The families that were in a pen when the last stroke ended.
+  pub readonly penned: List<Family> = [],
+  // The birds that have been counted, by their positions in `river.birds`.
+  pub readonly counted: List<Int> = [],
+}
+  // No bird is ever counted twice, and none is made up.
+  claim every i in 0..@counted.size {
+    every j in 0..i { @counted[i] != @counted[j] }
+  }
+  claim every bird in @counted { 0 <= bird < @river.birds.size }
+  claim every family in @penned { family_pen(@river, family) is not none }
+
+pub fn Game.new(river: River) -> Game { Game { river } }
+
+pub fn Game.allows(self, stroke: Stroke) -> Bool {
+  match stroke {
+    :row(boat, to) => @river.can_row(boat, to)
+    :hold => true
+  }
+}
+
+// Takes a stroke, and returns what the birds did about it.
+pub fn Game.play(edit self, stroke: Stroke) -> ignorable List<Reaction> {
+  claim @strokes == old @strokes + [stroke]
+  claim @river.birds == old @river.birds
+  claim every family: Family {
+    @penned.has(family) == (family_pen(@river, family) is not none)
+  }
+
+  // A bird is counted just when its family has been penned for two strokes running, and it stays
+  // so.
+  claim every i, bird in @river.birds {
+    @counted.has(i)
+      == ((old @counted).has(i) or ((old @penned).has(bird.family) and @penned.has(bird.family)))
+  }
+
+  reactions = move_everything(edit @river, stroke)
+  penned = Family.all.filter(family => family_pen(@river, family) is not none)
+  held = penned.filter(family => @penned.has(family))
+  count_families(held, @river.birds, edit @counted)
+  @penned = penned
+  @strokes.push(stroke)
+  reactions
+}
+
+fn move_everything(edit river: River, stroke: Stroke) -> List<Reaction> {
+  :row(boat, to) = stroke else return react(edit river, none)
+  if not river.can_row(boat, to) { panic("that stroke isn't allowed") }
+  river.row(boat, to)
+  rowed = copy river.boats[boat]
+  react(edit river, rowed)
+}
+
+fn count_families(families: [Family], birds: [Bird], edit counted: List<Int>) {
+  for i, bird in birds {
+    invariant every j in 0..birds.size {
+      counted.has(j) == ((old counted).has(j) or (j < i and families.has(birds[j].family)))
+    }
+
+    if families.has(bird.family) and not counted.has(i) { counted.push(i) }
+  }
+}
+
+pub fn Game.families(self) -> List<Family> {
+  Family.all.filter(family => @river.birds.any(bird => bird.family == family))
+}
+
+pub type Standing = loose | penned | counted
+
+pub fn Game.standing(self, family: Family) -> Standing {
+  if @counted.any(bird => @river.birds[bird].family == family) { return :counted }
+  if @penned.has(family) { :penned } else { :loose }
+}
+
+pub fn Game.is_finished(self) -> Bool { @counted.size == @river.birds.size }
