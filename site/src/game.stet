@@ -31,6 +31,21 @@ pub fn Game.allows(self, stroke: Stroke) -> Bool {
   }
 }
 
+pub fn Game.allowed_strokes(self) -> List<Stroke> {
+  var strokes: List<Stroke> = [:hold]
+  for boat in 0..@river.boats.size {
+    for to in @river.targets(boat) { strokes.push(:row(boat, to)) }
+  }
+
+  strokes
+}
+
+pub fn Game.after(self, stroke: Stroke) -> Game {
+  var next = self
+  next.play(stroke)
+  next
+}
+
 // Takes a stroke, and returns what the birds did about it.
 pub fn Game.play(edit self, stroke: Stroke) -> ignorable List<Reaction> {
   claim @strokes == old @strokes + [stroke]

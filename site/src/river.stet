@@ -88,6 +88,14 @@ pub fn River.can_row(self, boat: Int, to: Square) -> Bool {
   0 <= boat < @boats.size and @boats[boat].steps_to(to) == 1 and @is_free(to)
 }
 
+// The squares that a boat can row to, with the bow's first.
+pub fn River.targets(self, boat: Int) -> List<Square> {
+  claim every square: Square { result.has(square) == @can_row(boat, square) }
+
+  around = @boats[boat].bow.neighbors() + @boats[boat].stern.neighbors()
+  around.filter(square => @is_free(square))
+}
+
 pub fn River.row(edit self, boat: Int, to: Square) {
   proved require @can_row(boat, to)
 
