@@ -1,0 +1,24 @@
+import ./pens { family_pen }
+import ./solver { shortest_finish }
+
+test "each reach's route counts every bird, on its last stroke" {
+  reach = reaches[each(0..reaches.size)]
+  var game = reach.start()
+  for stroke in reach.best_route() {
+    expect game.allows(stroke) and not game.is_finished()
+    game.play(stroke)
+  }
+
+  expect game.is_finished()
+}
+
+test "no family starts in a pen" {
+  game = reaches[each(0..reaches.size)].start()
+  expect game.families().all(family => family_pen(game.river, family) is none)
+}
+
+test "par can't be beaten" {
+  set_time_limit(300s)
+  reach = reaches[each(0..reaches.size)]
+  expect shortest_finish(reach.start(), reach.par() - 1) is none
+}
