@@ -11,6 +11,13 @@ pub table Direction | dx: Int | dy: Int | degrees: Int {
   up                | 0       | -1      | 270
 }
 
+pub fn Direction.from(self, square: Square) -> Square { square.shifted(@dx, @dy) }
+
+// Turns clockwise by so many right angles.
+pub fn Direction.turned(self, turns: Int) -> Direction {
+  Direction.all[(Int(self) + turns).floor_mod(4)]
+}
+
 // `beyond` is the river past either end of the reach. Nothing can go there, but it isn't a bank.
 pub type Ground = bank | beyond | still | current(Direction)
 
@@ -45,5 +52,5 @@ pub fn Chart.is_water(self, square: Square) -> Bool { @at(square) is :still | :c
 // Where the current leads from a square, if there's one there.
 pub fn Chart.downstream_of(self, square: Square) -> Square? {
   :current(direction) = @at(square) else return none
-  square.shifted(direction.dx, direction.dy)
+  direction.from(square)
 }

@@ -28,6 +28,10 @@ pub data Bird { family: Family, number: Int, is_adult: Bool }
 
 pub fn Bird.tag(self) -> Text { "{@family.letter}{@number}" }
 
+pub fn Bird.title(self) -> Text {
+  if @is_adult { "Swan {@tag()}" } else { "Cygnet {@tag()}" }
+}
+
 // `birds[i]` is at `places[i]`.
 pub type River {
   pub readonly chart: Chart,
