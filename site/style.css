@@ -13,7 +13,8 @@
   --ink: #2b2318;
 }
 
-body { background: var(--paper) }
+html, body { background: var(--paper) }
+h2, h3 { font-family: var(--font-heading) }
 
 .family-alder { --family: #b5372f }
 .family-bulrush { --family: #5b43a8 }

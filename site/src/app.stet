@@ -1,10 +1,47 @@
+import icons { Icon }
 import ./board { Board }
-import ./reaches { reaches }
-import ./scene { Scene }
+import ./helm { Helm }
+import ./play
+import ./tally { Heading, Result, Tally }
 
 view Page() {
   <main>
-    <h1>"Counting the River Swans"</h1>
-    <Board scene={Scene(reaches[0].start())} chosen_boat={0}/>
+    <header><h1>"Counting the River Swans"</h1></header>
+    <div class="heading"><Heading/></div>
+    <div class="table">
+      <Stage key={play.reach_index}/>
+      <Controls/>
+    </div>
+    <aside><Tally/></aside>
   </main>
+}
+
+view Stage() {
+  <div class="stage" tabindex="-1">
+    <Board scene={play.scene} chosen_boat={play.chosen_boat}/>
+    if play.game.is_finished() { <Result/> } else { <Helm/> }
+  </div>
+}
+
+view Controls() {
+  <div class="controls">
+    <p role="status">
+      if play.scene.news.is_empty() {
+        <span class="muted">"Pick a boat, and then an arrow beside it."</span>
+      } else {
+        "{play.scene.news}"
+      }
+    </p>
+    <div class="row">
+      <button class="primary" disabled={play.game.is_finished()} on.click={play.take_stroke(:hold)}>
+        <Icon name={icons.anchor}/>"Hold water"
+      </button>
+      <button disabled={not play.can_undo} on.click={play.take_back()}>
+        <Icon name={icons.undo_2}/>"Undo"
+      </button>
+      <button disabled={play.game.strokes.is_empty()} on.click={play.restart()}>
+        <Icon name={icons.rotate_ccw}/>"Restart"
+      </button>
+    </div>
+  </div>
 }

@@ -2,11 +2,14 @@
 import ./pieces { Skiff, Swan }
 import ./scene { Scene }
 import ./scenery { Scenery }
-import ./shapes { center_x, center_y }
+import ./shapes { center_x, center_y, outline }
 
 pub view Board(scene: Scene, chosen_boat: Int) {
+  live pens = scene.pens()
+
   <svg viewBox="-40 -50 1080 700" role="group" aria-label="The river">
     <g aria-hidden="true"><Scenery chart={scene.game.river.chart}/></g>
+    if not @pens.is_empty() { <path class="pen" d={outline(@pens)}/> }
     <Boats scene={scene} chosen={chosen_boat}/>
     <Birds scene={scene}/>
   </svg>

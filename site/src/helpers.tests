@@ -1,4 +1,6 @@
-// Charts that several files' tests use.
+// Charts and steps that several files' tests use.
+import test_tabs { BrowserTab, css }
+import ./game { Stroke }
 
 pub const pond = """
   ..........
@@ -17,3 +19,21 @@ pub const bays = """
   <<<<<<<<<<
   ##########
   """
+
+// Takes strokes on the page, by the buttons that a player would press.
+pub fn row(tab: BrowserTab, strokes: [Stroke]) {
+  for stroke in strokes {
+    match stroke {
+      :hold => tab.click("Hold water")
+      :row(boat, to) => {
+        tab.click("Boat {boat + 1}")
+        tab.click("Row to {to.name()}")
+      }
+    }
+  }
+}
+
+// The strokes, the par and the birds counted.
+pub fn figures(tab: BrowserTab) -> List<Text> { tab.texts(css(".figures dd")) }
+
+pub fn status(tab: BrowserTab) -> Text { tab.texts(css(".controls [role=status]")).join("") }

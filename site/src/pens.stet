@@ -5,9 +5,8 @@ import ./square { Square }
 // In anything larger, the birds would swim about too much to be counted.
 pub const largest_pen = 8
 
-// What it means to be a pen. This is only for proofs.
-pub spec fn is_pen(river: River, squares: [Square]) -> Bool {
-  is_small = 1 <= squares.size <= 8
+// What it means for some water to be enclosed. This is only for proofs.
+spec fn is_enclosed(river: River, squares: [Square]) -> Bool {
   is_water = every square in squares {
     river.chart.is_water(square) and not river.has_boat_at(square)
   }
@@ -22,16 +21,19 @@ pub spec fn is_pen(river: River, squares: [Square]) -> Bool {
     }
   }
 
-  is_small and is_water and is_one_piece and has_no_gap
+  is_water and is_one_piece and has_no_gap
 }
 
 fn is_wall(river: River, square: Square) -> Bool {
   river.chart.at(square) == :bank or river.has_boat_at(square)
 }
 
-// The pen that a square lies in, if any.
-pub fn pen_around(river: River, start: Square) -> List<Square>? {
-  claim if result is some(pen) { is_pen(river, pen) and pen.has(start) }
+// The enclosed water that a square lies in, unless it's open or has more than `limit` squares.
+pub fn enclosure(river: River, start: Square, limit: Int) -> List<Square>? {
+  require limit >= 1
+  claim if result is some(water) {
+    is_enclosed(river, water) and water.has(start) and water.size <= limit
+  }
 
   if not river.chart.is_water(start) or river.has_boat_at(start) { return none }
   var found: List<Square> = [start]
@@ -40,7 +42,7 @@ pub fn pen_around(river: River, start: Square) -> List<Square>? {
     here = found[searched]
     for next in here.neighbors() {
       if is_wall(river, next) or found.has(next) { continue }
-      if river.chart.at(next) == :beyond or found.size == largest_pen { return none }
+      if river.chart.at(next) == :beyond or found.size == limit { return none }
       found.push(next)
     }
 
@@ -53,13 +55,13 @@ pub fn pen_around(river: River, start: Square) -> List<Square>? {
 // The one pen that holds every member of a family, if there is one.
 pub fn family_pen(river: River, family: Family) -> List<Square>? {
   claim if result is some(pen) {
-    is_pen(river, pen) and every i, bird in river.birds {
+    is_enclosed(river, pen) and pen.size <= 8 and every i, bird in river.birds {
       if bird.family == family { pen.has(river.places[i]) }
     }
   }
 
   first = try river.birds.find_where(bird => bird.family == family)
-  pen = try pen_around(river, river.places[first])
+  pen = try enclosure(river, river.places[first], largest_pen)
   for i, bird in river.birds {
     if bird.family == family and not pen.has(river.places[i]) { return none }
   }

@@ -1,11 +1,16 @@
 // A game, with what the picture needs to show how it got there.
+import ./commentary
+import ./river { Boat }
+import ./pens { family_pen }
 import ./game { Game, Stroke }
 import ./reactions { Reaction }
+import ./square { Square }
 
 pub type Scene {
   pub readonly game: Game,
   // What the birds did after the last stroke.
   pub readonly reactions: List<Reaction> = [],
+  pub readonly news: Text = "",
   // Turns add up past a full circle, so that a boat never spins the long way round.
   pub readonly boat_degrees: List<Int>,
   pub readonly faces_left: List<Bool>,
@@ -17,4 +22,34 @@ pub fn Scene.new(game: Game) -> Scene {
     boat_degrees: game.river.boats.map(boat => if boat.bow.y == boat.stern.y { 0 } else { 90 }),
     faces_left: game.river.birds.map(bird => bird.number == 2),
   }
+}
+
+pub fn Scene.after(self, stroke: Stroke) -> Scene {
+  var next = copy self
+  next.reactions = next.game.play(stroke)
+  next.news = commentary.describe(@game, next.game)
+  if stroke is :row(boat, _) {
+    next.boat_degrees[boat] += degrees_turned(@game.river.boats[boat], next.game.river.boats[boat])
+  }
+
+  for reaction in next.reactions {
+    if reaction.cause != :drifting and reaction.to.x != reaction.from.x {
+      next.faces_left[reaction.bird] = reaction.to.x < reaction.from.x
+    }
+  }
+
+  next
+}
+
+// The squares of every pen that holds a family.
+pub fn Scene.pens(self) -> List<Square> {
+  @game.penned.filter_map(family => family_pen(@game.river, family)).flat_map(pen => pen)
+}
+
+// The cross product of the old and new headings is 1 for a clockwise turn, and -1 for the other
+// way.
+fn degrees_turned(before: Boat, after: Boat) -> Int {
+  pivot = after.stern
+  tail = if before.bow == pivot { before.stern } else { before.bow }
+  90 * ((pivot.x - tail.x) * (after.bow.y - pivot.y) - (pivot.y - tail.y) * (after.bow.x - pivot.x))
 }

@@ -1,0 +1,30 @@
+/* The picture is as large as it can be while the controls under it stay in the window. */
+main {
+  display: grid;
+  grid-template:
+    "header header" auto
+    "table heading" auto
+    "table aside" 1fr / minmax(0, max(36rem, (100dvh - 13.5rem) * 1080 / 700)) 20.5rem;
+  justify-content: center;
+  gap: 0.7rem 1.6rem;
+  padding: 0.8rem 1.25rem;
+  outline: none;
+}
+
+header { grid-area: header; display: flex; flex-wrap: wrap; align-items: center; gap: 0.3rem }
+h1 { margin-right: auto; font-size: clamp(1.4rem, 3vw, 1.8rem); letter-spacing: -0.01em }
+.heading { grid-area: heading }
+.table { grid-area: table }
+aside { grid-area: aside; display: grid; align-content: start; gap: 0.75rem }
+
+.stage { position: relative; container-type: inline-size; border-radius: 14px; outline: none; box-shadow: 0 2px 14px #3a2c1030 }
+
+.controls { display: flex; flex-wrap: wrap-reverse; align-items: start; gap: 0.5rem 1rem; margin-top: 0.75rem }
+.controls p { flex: 1 1 18rem; align-content: center; min-height: 2.5rem; font: 1.1rem/1.15 var(--font-heading) }
+.controls .row { --gap: 0.4rem }
+
+@media (width < 56rem) {
+  main { grid-template: "header" "heading" "table" "aside" / minmax(0, 44rem); padding-inline: 0.6rem }
+  .controls .row, .controls .row button { flex-grow: 1 }
+  .controls .row button { padding-inline: 0.5rem }
+}

@@ -1,0 +1,30 @@
+/* This grid lies exactly over the chart's squares, inside the picture's margins. */
+.helm {
+  position: absolute;
+  inset: calc(100% * 50 / 700) calc(100% * 40 / 1080);
+  display: grid;
+  grid-template: repeat(6, minmax(0, 1fr)) / repeat(10, minmax(0, 1fr));
+}
+
+button { min-width: 0; min-height: 0; padding: 0; border-radius: 1.5cqw; background: none; cursor: pointer }
+button:focus-visible { outline: 2px solid #fff; outline-offset: -2px }
+
+.target { display: grid; place-items: center; touch-action: manipulation }
+
+.target span {
+  display: grid;
+  place-items: center;
+  width: max(4.2cqw, 20px);
+  aspect-ratio: 1;
+  border-radius: 50%;
+  background: #fff4c2e6;
+  box-shadow: 0 0 4px #123c4680;
+  color: var(--ink);
+  font-size: max(2.2cqw, 12px);
+  transition: scale 0.15s;
+  animation: appear 0.2s 0.35s backwards;
+}
+
+@keyframes appear {
+  from { opacity: 0 }
+}
