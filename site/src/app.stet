@@ -1,5 +1,6 @@
 import icons { Icon }
 import ./board { Board }
+import ./choices { Choices, TieOrder }
 import ./helm { Helm }
 import ./play
 import ./tally { Heading, Result, Tally }
@@ -12,13 +13,13 @@ view Page() {
       <Stage key={play.reach_index}/>
       <Controls/>
     </div>
-    <aside><Tally/></aside>
+    <aside><Tally/><TieOrder/><Choices/></aside>
   </main>
 }
 
 view Stage() {
   <div class="stage" tabindex="-1">
-    <Board scene={play.scene} chosen_boat={play.chosen_boat}/>
+    <Board scene={play.scene} outcome={play.outcome} chosen_boat={play.chosen_boat}/>
     if play.game.is_finished() { <Result/> } else { <Helm/> }
   </div>
 }
@@ -33,7 +34,13 @@ view Controls() {
       }
     </p>
     <div class="row">
-      <button class="primary" disabled={play.game.is_finished()} on.click={play.take_stroke(:hold)}>
+      <button
+        class="primary"
+        disabled={play.game.is_finished()}
+        on.click={play.take_stroke(:hold)}
+        on.pointerenter={play.aim_at(:hold)}
+        on.pointerleave={play.look_away(:hold)}
+      >
         <Icon name={icons.anchor}/>"Hold water"
       </button>
       <button disabled={not play.can_undo} on.click={play.take_back()}>

@@ -49,6 +49,11 @@ pub fn Chart.at(self, square: Square) -> Ground {
 
 pub fn Chart.is_water(self, square: Square) -> Bool { @at(square) is :still | :current(_) }
 
+pub fn Chart.water(self) -> List<Square> {
+  squares = List.filled_by(rows * columns, i => Square { x: i % columns, y: i / columns })
+  squares.filter(square => @is_water(square))
+}
+
 // Where the current leads from a square, if there's one there.
 pub fn Chart.downstream_of(self, square: Square) -> Square? {
   :current(direction) = @at(square) else return none

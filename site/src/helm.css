@@ -25,6 +25,8 @@ button:focus-visible { outline: 2px solid #fff; outline-offset: -2px }
   animation: appear 0.2s 0.35s backwards;
 }
 
+.aimed span { scale: 1.2; background: var(--gold) }
+
 @keyframes appear {
   from { opacity: 0 }
 }

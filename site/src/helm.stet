@@ -2,6 +2,7 @@
 // boat can row to.
 import icons { Icon }
 import ./chart { Direction }
+import ./game { Stroke }
 import ./play
 import ./river { Boat }
 import ./square { Square }
@@ -34,6 +35,7 @@ view BoatButton(index: Int, boat: Boat) {
 }
 
 view Target(index: Int, boat: Boat, to: Square) {
+  live stroke = Stroke.row(index, to)
   live heading = Direction.all.first_where(it => boat.covers(it.turned(2).from(to)))
 
   <button
@@ -41,7 +43,12 @@ view Target(index: Int, boat: Boat, to: Square) {
     aria-label="Row to {to.name()}"
     style.grid-column-start={to.x + 1}
     style.grid-row-start={to.y + 1}
-    on.click={play.take_stroke(:row(index, to))}
+    class.aimed={play.aim == @stroke}
+    on.pointerenter={play.aim_at(@stroke)}
+    on.pointerleave={play.look_away(@stroke)}
+    on.focus={play.aim_at(@stroke)}
+    on.blur={play.look_away(@stroke)}
+    on.click={play.take_stroke(@stroke)}
   >
     if @heading is some(heading) {
       <span style.rotate="{heading.degrees}deg"><Icon name={icons.arrow_right}/></span>

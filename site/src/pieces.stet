@@ -69,4 +69,4 @@ pub view Skiff(number: Int, degrees: Int, strokes: Int, is_chosen: Bool) {
   <text class="boat-number" y="8">"{number}"</text>
 }
 
-const hull = "M-96 0C-62 -42 62 -42 96 0C62 42 -62 42 -96 0Z"
+pub const hull = "M-96 0C-62 -42 62 -42 96 0C62 42 -62 42 -96 0Z"

@@ -7,30 +7,54 @@ import ./scene { Scene }
 pub var reach_index = 0
 pub var scene = Scene(reaches[0].start())
 pub var chosen_boat = 0
+
+// The stroke that the player is thinking about.
+pub var aim: Stroke? = none
 var history = undo.History<Scene>.new()
 
 pub live reach = reaches[@reach_index]
 pub live game = @scene.game
+pub live outcome = @aim.map(stroke => @scene.after(stroke))
 pub live can_undo = @history.can_undo()
 
 pub fn visit(index: Int) {
+  @aim = none
   @reach_index = index
   @scene = Scene(reaches[index].start())
   @chosen_boat = 0
   @history.clear()
 }
 
-pub fn choose_boat(boat: Int) { @chosen_boat = boat }
+pub fn choose_boat(boat: Int) {
+  @aim = none
+  @chosen_boat = boat
+}
+
+fn can_take(stroke: Stroke) -> Bool { @game.allows(stroke) and not @game.is_finished() }
+
+pub fn aim_at(stroke: Stroke) {
+  @aim = if can_take(stroke) { stroke } else { none }
+}
+
+// The pointer may leave one square after the keys have already aimed at another.
+pub fn look_away(stroke: Stroke) {
+  if @aim == stroke { @aim = none }
+}
 
 pub fn take_stroke(stroke: Stroke) {
-  if @game.is_finished() or not @game.allows(stroke) { return }
+  if not can_take(stroke) { return }
+  @aim = none
   @history.change(edit @scene, it => it = it.after(stroke))
 }
 
-pub fn take_back() { @history.undo(edit @scene) }
+pub fn take_back() {
+  @aim = none
+  @history.undo(edit @scene)
+}
 
 // This is a step like any other, so Undo brings the attempt back.
 pub fn restart() {
+  @aim = none
   start = Scene(@reach.start())
   @history.change(edit @scene, it => it = copy start)
 }

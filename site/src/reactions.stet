@@ -6,6 +6,10 @@ import ./square { Square }
 // A boat that has just been rowed startles the adults within this many steps.
 pub const alarm_range = 2
 
+pub fn alarm_zone(river: River, boat: Boat) -> List<Square> {
+  river.chart.water().filter(square => boat.steps_to(square) <= alarm_range)
+}
+
 // A startled adult's `clearances` are what it saw, in the order of `glide.tie_order`. A square that
 // it couldn't reach has none.
 pub type Cause = startled(clearances: List<Int?>) | following | drifting

@@ -15,6 +15,12 @@ test "a boat startles the adults within two steps of either end" {
   expect after(pond, "d3-e3", "A:h3 B:g4") == "h3 g4"
 }
 
+test "the zone that the forecast draws is the water within two steps" {
+  river = lay_out(bays, "a3-b3", "")
+  expect alarm_zone(river, river.boats[0]).map(it => it.name()).join(" ")
+    == "c2 a3 b3 c3 d3 a4 b4 c4 a5 b5"
+}
+
 test "a boat that lies still startles nobody" { expect after(pond, "a1-b1 f3-g3", "A:h3") == "h3" }
 
 test "adults choose in turn, so the first can take the second's square" {

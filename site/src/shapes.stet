@@ -1,5 +1,6 @@
 // The picture's geometry. A square is 100 units wide, and a1 has its top left corner at the origin.
 import ./chart { Direction }
+import ./river { Boat }
 import ./square { Square }
 
 pub fn center_x(square: Square) -> Int { square.x * 100 + 50 }
@@ -7,6 +8,10 @@ pub fn center_x(square: Square) -> Int { square.x * 100 + 50 }
 pub fn center_y(square: Square) -> Int { square.y * 100 + 50 }
 
 pub fn centered_on(square: Square) -> Text { "translate({center_x(square)} {center_y(square)})" }
+
+pub fn middle_of(boat: Boat) -> (Int, Int) {
+  ((center_x(boat.bow) + center_x(boat.stern)) / 2, (center_y(boat.bow) + center_y(boat.stern)) / 2)
+}
 
 // A number below `limit` that looks random, but is always the same for the same x and y.
 pub fn scatter(x: Int, y: Int, limit: Int) -> Int {
