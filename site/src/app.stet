@@ -2,11 +2,12 @@ import icons { Icon }
 import ./board { Board }
 import ./choices { Choices, TieOrder }
 import ./helm { Helm }
+import ./keys
 import ./play
 import ./tally { Heading, Result, Tally }
 
 view Page() {
-  <main>
+  <main on.keydown={keys.press(event)}>
     <header><h1>"Counting the River Swans"</h1></header>
     <div class="heading"><Heading/></div>
     <div class="table">
@@ -28,7 +29,10 @@ view Controls() {
   <div class="controls">
     <p role="status">
       if play.scene.news.is_empty() {
-        <span class="muted">"Pick a boat, and then an arrow beside it."</span>
+        <span class="muted for-mouse">"Drag a boat, or pick one and click an arrow."</span>
+        <span class="muted for-touch">
+          "Drag a boat, or tap an arrow once to look ahead and again to row."
+        </span>
       } else {
         "{play.scene.news}"
       }

@@ -9,6 +9,7 @@
 button { min-width: 0; min-height: 0; padding: 0; border-radius: 1.5cqw; background: none; cursor: pointer }
 button:focus-visible { outline: 2px solid #fff; outline-offset: -2px }
 
+.grip { cursor: grab; touch-action: none }
 .target { display: grid; place-items: center; touch-action: manipulation }
 
 .target span {

@@ -21,34 +21,74 @@ pub view Helm() {
 }
 
 view BoatButton(index: Int, boat: Boat) {
+  var is_dragging = false
+  live corner = Square { x: min(boat.bow.x, boat.stern.x), y: min(boat.bow.y, boat.stern.y) }
+  live wide = if boat.bow.y == boat.stern.y { 2 } else { 1 }
+  live tall = 3 - @wide
+
+  fn grab(event: PointerEvent) {
+    play.choose_boat(index)
+    @is_dragging = event.button == 0
+  }
+
+  // However far the boat is pulled, it aims at a square beside it.
+  fn drag(event: PointerEvent) {
+    if not @is_dragging { return }
+    right = (event.x / event.width * F64(@wide)).floor().to_int_clamped(-1, @wide)
+    down = (event.y / event.height * F64(@tall)).floor().to_int_clamped(-1, @tall)
+    play.aim_at(:row(index, @corner.shifted(right, down)))
+  }
+
+  fn let_go(is_canceled: Bool = false) {
+    if not @is_dragging { return }
+    @is_dragging = false
+    stroke = play.aim else return
+    if is_canceled { play.look_away(stroke) } else { play.take_stroke(stroke) }
+  }
+
   <button
     class="plain grip"
     aria-label="Boat {index + 1}"
     aria-description="From {boat.stern.name()} to {boat.bow.name()}"
     aria-pressed={index == play.chosen_boat}
-    style.grid-column-start={min(boat.bow.x, boat.stern.x) + 1}
-    style.grid-column-end={max(boat.bow.x, boat.stern.x) + 2}
-    style.grid-row-start={min(boat.bow.y, boat.stern.y) + 1}
-    style.grid-row-end={max(boat.bow.y, boat.stern.y) + 2}
+    style.grid-column-start={@corner.x + 1}
+    style.grid-column-end={@corner.x + 1 + @wide}
+    style.grid-row-start={@corner.y + 1}
+    style.grid-row-end={@corner.y + 1 + @tall}
     on.click={play.choose_boat(index)}
+    on.pointerdown={grab(event)}
+    on.pointermove={drag(event)}
+    on.pointerup={let_go()}
+    on.pointercancel={let_go(is_canceled: true)}
   ></button>
 }
 
+pub fn target_id(square: Square) -> HtmlName { "target-{square.x}-{square.y}" }
+
 view Target(index: Int, boat: Boat, to: Square) {
+  // A finger can't hover, so its first tap only aims.
+  var is_first_tap = false
   live stroke = Stroke.row(index, to)
   live heading = Direction.all.first_where(it => boat.covers(it.turned(2).from(to)))
 
+  fn press() {
+    if @is_first_tap { play.aim_at(@stroke) } else { play.take_stroke(@stroke) }
+    @is_first_tap = false
+  }
+
   <button
+    id={target_id(to)}
     class="plain target"
     aria-label="Row to {to.name()}"
     style.grid-column-start={to.x + 1}
     style.grid-row-start={to.y + 1}
     class.aimed={play.aim == @stroke}
-    on.pointerenter={play.aim_at(@stroke)}
-    on.pointerleave={play.look_away(@stroke)}
+    on.pointerdown={@is_first_tap = event.touch and play.aim != @stroke}
+    on.pointerenter={if not event.touch { play.aim_at(@stroke) }}
+    on.pointerleave={if not event.touch { play.look_away(@stroke) }}
     on.focus={play.aim_at(@stroke)}
     on.blur={play.look_away(@stroke)}
-    on.click={play.take_stroke(@stroke)}
+    on.click={press()}
   >
     if @heading is some(heading) {
       <span style.rotate="{heading.degrees}deg"><Icon name={icons.arrow_right}/></span>

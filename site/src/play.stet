@@ -26,6 +26,7 @@ pub fn visit(index: Int) {
 }
 
 pub fn choose_boat(boat: Int) {
+  if boat >= @game.river.boats.size { return }
   @aim = none
   @chosen_boat = boat
 }

@@ -1,0 +1,45 @@
+// The keyboard.
+import widgets/shortcuts { Command }
+import ./chart { Direction }
+import ./helm { target_id }
+import ./play
+
+pub type Order = choose(Int) | steer(Direction) | hold | take_back | restart
+
+pub live commands: List<Command<Order>> = [
+  Command { id: :choose(0), label: "Pick boat 1", keys: "1" },
+  Command { id: :choose(1), label: "Pick boat 2", keys: "2" },
+  Command { id: :choose(2), label: "Pick boat 3", keys: "3" },
+  Command { id: :steer(:left), label: "Aim left", keys: "left" },
+  Command { id: :steer(:right), label: "Aim right", keys: "right" },
+  Command { id: :steer(:up), label: "Aim up", keys: "up" },
+  Command { id: :steer(:down), label: "Aim down", keys: "down" },
+  Command { id: :hold, label: "Hold water", keys: "w" },
+  Command { id: :take_back, label: "Undo", keys: "z" },
+  Command { id: :restart, label: "Restart", keys: "r" },
+]
+
+var listener = shortcuts.Listener()
+
+pub fn press(event: KeyEvent) {
+  order = @listener.press(event, @commands) else return
+  match order {
+    :choose(boat) => play.choose_boat(boat)
+    :steer(direction) => steer(direction)
+    :hold => if not event.repeat { play.take_stroke(:hold) }
+    :take_back => play.take_back()
+    :restart => play.restart()
+  }
+}
+
+// Either end of a boat can turn sideways, so a second press aims the other end. The square gets the
+// focus, and Enter then rows to it.
+fn steer(direction: Direction) {
+  index = play.chosen_boat
+  boat = play.game.river.boats[index]
+  squares = [direction.from(boat.bow), direction.from(boat.stern)]
+  open = squares.filter(to => play.game.river.can_row(index, to))
+  to = open.min_by(square => play.aim == :row(index, square)) else return
+  Window.focus(target_id(to))
+  play.aim_at(:row(index, to))
+}

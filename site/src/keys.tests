@@ -1,0 +1,33 @@
+import test_tabs { css, open_tab }
+import ./helpers { figures }
+
+with test_tabs
+
+test "a reach can be won by the keys alone" {
+  tab = open_tab("/")
+  for key in "right enter right enter right enter w".words() { tab.press(key) }
+  expect figures(tab) == ["4", "4", "3 of 3"]
+
+  // Nothing more can be done to a finished reach, but it can be taken back.
+  for key in "w up".words() { tab.press(key) }
+  expect figures(tab)[0] == "4" and tab.count(css(".phantom")) == 0
+  tab.press("z")
+  expect figures(tab)[0] == "3"
+  tab.press("r")
+  expect figures(tab)[0] == "0"
+}
+
+test "pressing an arrow again aims the boat's other end" {
+  tab = open_tab("/")
+  for name in ["d3", "c3", "d3"] {
+    tab.press("up")
+    expect tab.is_focused("Row to {name}")
+    expect tab.attribute(css(".aimed"), "aria-label") == "Row to {name}"
+  }
+}
+
+test "a key for the bank, or for a boat that isn't there, does nothing" {
+  tab = open_tab("/")
+  for key in "3 down enter".words() { tab.press(key) }
+  expect figures(tab)[0] == "0" and tab.count(css(".target")) == 4
+}
