@@ -3,6 +3,7 @@ main {
   display: grid;
   grid-template:
     "header header" auto
+    "journey journey" auto
     "table heading" auto
     "table aside" 1fr / minmax(0, max(36rem, (100dvh - 13.5rem) * 1080 / 700)) 20.5rem;
   justify-content: center;
@@ -31,7 +32,7 @@ aside { grid-area: aside; display: grid; align-content: start; gap: 0.75rem }
 }
 
 @media (width < 56rem) {
-  main { grid-template: "header" "heading" "table" "aside" / minmax(0, 44rem); padding-inline: 0.6rem }
+  main { grid-template: "header" "journey" "heading" "table" "aside" / minmax(0, 44rem); padding-inline: 0.6rem }
   .controls .row, .controls .row button { flex-grow: 1 }
   .controls .row button { padding-inline: 0.5rem }
 }

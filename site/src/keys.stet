@@ -38,7 +38,7 @@ fn steer(direction: Direction) {
   index = play.chosen_boat
   boat = play.game.river.boats[index]
   squares = [direction.from(boat.bow), direction.from(boat.stern)]
-  open = squares.filter(to => play.game.river.can_row(index, to))
+  open = squares.filter(to => play.can_take(:row(index, to)))
   to = open.min_by(square => play.aim == :row(index, square)) else return
   Window.focus(target_id(to))
   play.aim_at(:row(index, to))

@@ -1,17 +1,25 @@
 // The state of play, and all that the player can do to it.
+import storage
 import extra/undo
 import ./game { Stroke }
+import ./ledger { Ledger }
 import ./reaches { reaches }
 import ./scene { Scene }
 
-pub var reach_index = 0
-pub var scene = Scene(reaches[0].start())
+live saved_ledger = storage.slot("ledger", Ledger())
+
+// This is only read as the page opens, so that another tab can't change the reach under the player.
+live last_visited = storage.slot("reach", "")
+
+pub var reach_index: Int = reaches.find_where(it => it.name == @last_visited.value) else 0
+pub var scene = Scene(reaches[@reach_index].start())
 pub var chosen_boat = 0
 
 // The stroke that the player is thinking about.
 pub var aim: Stroke? = none
 var history = undo.History<Scene>.new()
 
+pub live ledger = @saved_ledger.value
 pub live reach = reaches[@reach_index]
 pub live game = @scene.game
 pub live outcome = @aim.map(stroke => @scene.after(stroke))
@@ -23,6 +31,7 @@ pub fn visit(index: Int) {
   @scene = Scene(reaches[index].start())
   @chosen_boat = 0
   @history.clear()
+  @last_visited.set(reaches[index].name)
 }
 
 pub fn choose_boat(boat: Int) {
@@ -31,7 +40,7 @@ pub fn choose_boat(boat: Int) {
   @chosen_boat = boat
 }
 
-fn can_take(stroke: Stroke) -> Bool { @game.allows(stroke) and not @game.is_finished() }
+pub fn can_take(stroke: Stroke) -> Bool { @game.allows(stroke) and not @game.is_finished() }
 
 pub fn aim_at(stroke: Stroke) {
   @aim = if can_take(stroke) { stroke } else { none }
@@ -46,7 +55,10 @@ pub fn take_stroke(stroke: Stroke) {
   if not can_take(stroke) { return }
   @aim = none
   @history.change(edit @scene, it => it = it.after(stroke))
+  if @game.is_finished() { enter_in_ledger(copy @reach.name, u32(@game.strokes.size)) }
 }
+
+fn enter_in_ledger(name: Str, strokes: u32) { @saved_ledger.change(it => it.record(name, strokes)) }
 
 pub fn take_back() {
   @aim = none

@@ -18,6 +18,10 @@ pub fn Reach.best_route(self) -> List<Stroke> { layout.route(@route) }
 
 pub fn Reach.par(self) -> Int { @best_route().size }
 
+pub fn Reach.adults(self) -> Int { @start().river.birds.count(bird => bird.is_adult) }
+
+pub fn Reach.cygnets(self) -> Int { @start().river.birds.count(bird => not bird.is_adult) }
+
 pub const reaches: List<Reach> = [
   Reach {
     name: "Sunbury",

@@ -38,7 +38,7 @@ pub view Tally() {
   </ul>
 }
 
-pub view Result() {
+pub view Result(on.read_ledger) {
   live strokes = play.game.strokes.size
 
   <section class="result" aria-label="Result">
@@ -49,9 +49,13 @@ pub view Result() {
     </p>
     <div class="row">
       <button on.click={play.restart()}>"Row it again"</button>
-      if play.reach_index + 1 < reaches.size {
-        <button class="primary" autofocus on.click={play.visit(play.reach_index + 1)}>
-          "On to {reaches[play.reach_index + 1].name}"
+      if play.ledger.next_after(play.reach_index) is some(next) {
+        <button class="primary" autofocus on.click={play.visit(next)}>
+          "On to {reaches[next].name}"
+        </button>
+      } else {
+        <button class="primary" autofocus on.click={on.read_ledger()}>
+          "Read the final ledger"
         </button>
       }
     </div>

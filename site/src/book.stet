@@ -1,0 +1,60 @@
+// The ledger, as it's shown.
+import fields
+import extra/data_table { column }
+import widgets/dialog
+import ./commentary { against_par }
+import ./ledger { Ledger }
+import ./play
+import ./reaches { Reach, reaches }
+
+pub data Line { reach: Text, adults: Int, cygnets: Int, strokes: Int?, par: Int, result: Text }
+pub Line is fields.Fields
+
+fn line_for(reach: Reach, ledger: Ledger) -> Line {
+  strokes = ledger.strokes_at(reach.name).map(best => Int(best))
+  Line {
+    reach: reach.name,
+    adults: reach.adults(),
+    cygnets: reach.cygnets(),
+    strokes,
+    par: reach.par(),
+    result: strokes.map(best => against_par(best, reach.par())) else "not counted",
+  }
+}
+
+pub view Book(on.close) {
+  live columns = [
+    column("reach", "Reach", sortable: false),
+    column("adults", "Adults", sortable: false, cell_class: "wide-only"),
+    column("cygnets", "Cygnets", sortable: false, cell_class: "wide-only"),
+    column("strokes", "Strokes", sortable: false),
+    column("par", "Par", sortable: false),
+    column("result", "Result", sortable: false),
+  ]
+  live lines = reaches.map(reach => line_for(reach, play.ledger))
+  live table = data_table.table(@lines, line => line.reach, @columns)
+  live totals = play.ledger.totals()
+
+  <dialog.Dialog class="book" aria-label="The ledger" on.close={on.close()}>
+    <header>
+      <hgroup>
+        <h2>
+          if play.ledger.is_complete() { "The final ledger" } else { "The ledger so far" }
+        </h2>
+        <p>"{@totals.reaches} of {reaches.size} reaches counted"</p>
+      </hgroup>
+      <button on.click={on.close()}>"Close"</button>
+    </header>
+    <p class="total">{@totals.verdict()}</p>
+    <data_table.Table table={@table} label="Strokes against par" cards={false}>
+      view cell(line, field) {
+        <span
+          class.waiting={line.strokes is none}
+          class.at-par={field == "result" and line.strokes == line.par}
+        >
+          {@table.cell_text(line, field)}
+        </span>
+      }
+    </data_table.Table>
+  </dialog.Dialog>
+}

@@ -1,0 +1,79 @@
+import test_tabs { css, open_tab, wait }
+import ./helpers { figures, row }
+import ./layout { route }
+
+with test_tabs
+
+test "an empty ledger says so" {
+  tab = open_tab("/")
+  tab.click("Ledger")
+  expect tab.is_visible("Nothing is entered yet. Count a reach, and it will appear here.")
+  expect tab.texts(css("tbody tr:nth-child(3) td span"))
+    == ["Penton Hook", "1", "2", "", "6", "not counted"]
+
+  // The game's keys do nothing while the ledger covers it.
+  tab.press("w")
+  tab.click("Close")
+  expect figures(tab)[0] == "0"
+}
+
+test "the ledger keeps the best attempt, and the page its place, after a reload" {
+  tab = open_tab("/")
+  row(tab, route("hold 1:e4 1:f4 1:g4 hold"))
+  tab.click("Restart")
+  row(tab, route("hold hold hold 1:e4 1:f4 1:g4 hold"))
+  expect tab.texts(css(".verdict")) == ["3 birds in 7 strokes, 3 over par."]
+  tab.click("Reach 5, Windsor")
+  tab.reload()
+  expect tab.texts(css("h2")) == ["Windsor"] and figures(tab) == ["0", "8", "0 of 4"]
+  expect tab.texts(css("nav .done b")) == ["1"] and tab.count(css("nav .at-par")) == 0
+
+  tab.click("Ledger")
+  expect tab.is_visible("The ledger so far") and tab.is_visible("1 of 12 reaches counted")
+  expect tab.texts(css("tbody tr:first-child td span"))
+    == ["Sunbury", "2", "1", "5", "4", "1 over par"]
+  expect tab.texts(css(".total"))
+    == ["2 adults and 1 cygnet, counted in 5 strokes against a par of 4: 1 over par."]
+}
+
+test "the whole voyage ends at the final ledger" {
+  set_time_limit(300s)
+  tab = open_tab("/")
+  for i, reach in reaches {
+    if i > 0 { tab.click("On to {reach.name}") }
+    row(tab, reach.best_route())
+    wait(2s)
+  }
+
+  expect tab.count(css("nav .at-par")) == 12
+  tab.click("Read the final ledger")
+  expect tab.is_visible("The final ledger")
+  expect tab.texts(css(".total"))
+    == ["32 adults and 32 cygnets, counted in 90 strokes against a par of 90: level with par."]
+}
+
+test "two tabs play their own reaches, and write in one ledger" {
+  first = open_tab("/")
+  second = open_tab("/")
+  row(first, route("1:e4 1:f4"))
+  second.click("Reach 2, Shepperton")
+  row(second, reaches[1].best_route())
+  row(first, route("1:g4 hold"))
+  expect first.texts(css("nav .done b")) == ["1", "2"]
+  expect second.texts(css("nav .done b")) == ["1", "2"]
+}
+
+test "pressing the reach that's being rowed doesn't lose the attempt" {
+  tab = open_tab("/")
+  row(tab, route("1:e4"))
+  tab.click("Reach 1, Sunbury")
+  expect figures(tab)[0] == "1"
+}
+
+test "saved text that makes no sense is a fresh start" {
+  tab = open_tab("/")
+  tab.store(:local, "ledger", `{"best":{"Sunbury":-3}}`)
+  tab.store(:local, "reach", `"Atlantis"`)
+  tab.reload()
+  expect tab.texts(css("h2")) == ["Sunbury"] and tab.count(css("nav .done")) == 0
+}

@@ -1,0 +1,17 @@
+test "the totals take each finished reach once, at its best" {
+  var ledger = Ledger()
+  for strokes in [9, 6, 7] { ledger.record("Sunbury", u32(strokes)) }
+  ledger.record("Penton Hook", 7)
+  ledger.record("A reach from another version", 50)
+  expect ledger.totals() == Totals { reaches: 2, adults: 3, cygnets: 3, strokes: 13, par: 10 }
+}
+
+test "the boats go on upriver, and then back for what they skipped" {
+  var ledger = Ledger()
+  for i, reach in reaches {
+    if i != 2 and i != 7 { ledger.record(reach.name, 20) }
+  }
+
+  expect [0, 4, 11].map(i => ledger.next_after(i)) == [2, 7, 2]
+  expect not ledger.is_complete()
+}
