@@ -20,19 +20,6 @@ aside { grid-area: aside; display: grid; align-content: start; gap: 0.75rem }
 
 .stage { position: relative; container-type: inline-size; border-radius: 14px; outline: none; box-shadow: 0 2px 14px #3a2c1030 }
 
-.controls { display: flex; flex-wrap: wrap-reverse; align-items: start; gap: 0.5rem 1rem; margin-top: 0.75rem }
-.controls p { flex: 1 1 18rem; align-content: center; min-height: 2.5rem; font: 1.1rem/1.15 var(--font-heading) }
-.controls .row { --gap: 0.4rem }
-
-.for-touch { display: none }
-
-@media (pointer: coarse) {
-  .for-mouse { display: none }
-  .for-touch { display: inline }
-}
-
 @media (width < 56rem) {
   main { grid-template: "header" "journey" "heading" "table" "aside" / minmax(0, 44rem); padding-inline: 0.6rem }
-  .controls .row, .controls .row button { flex-grow: 1 }
-  .controls .row button { padding-inline: 0.5rem }
 }

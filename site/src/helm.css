@@ -26,6 +26,7 @@ button:focus-visible { outline: 2px solid #fff; outline-offset: -2px }
   animation: appear 0.2s 0.35s backwards;
 }
 
+.hinted span { outline: 3px solid var(--gold); outline-offset: 3px }
 .aimed span { scale: 1.2; background: var(--gold) }
 
 @keyframes appear {

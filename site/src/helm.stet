@@ -82,6 +82,7 @@ view Target(index: Int, boat: Boat, to: Square) {
     aria-label="Row to {to.name()}"
     style.grid-column-start={to.x + 1}
     style.grid-row-start={to.y + 1}
+    class.hinted={play.hint == :try_next(@stroke)}
     class.aimed={play.aim == @stroke}
     on.pointerdown={@is_first_tap = event.touch and play.aim != @stroke}
     on.pointerenter={if not event.touch { play.aim_at(@stroke) }}

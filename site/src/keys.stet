@@ -4,7 +4,7 @@ import ./chart { Direction }
 import ./helm { target_id }
 import ./play
 
-pub type Order = choose(Int) | steer(Direction) | hold | take_back | restart
+pub type Order = choose(Int) | steer(Direction) | hold | take_back | restart | hint
 
 pub live commands: List<Command<Order>> = [
   Command { id: :choose(0), label: "Pick boat 1", keys: "1" },
@@ -17,6 +17,7 @@ pub live commands: List<Command<Order>> = [
   Command { id: :hold, label: "Hold water", keys: "w" },
   Command { id: :take_back, label: "Undo", keys: "z" },
   Command { id: :restart, label: "Restart", keys: "r" },
+  Command { id: :hint, label: "Hint", keys: "h" },
 ]
 
 var listener = shortcuts.Listener()
@@ -29,6 +30,7 @@ pub fn press(event: KeyEvent) {
     :hold => if not event.repeat { play.take_stroke(:hold) }
     :take_back => play.take_back()
     :restart => play.restart()
+    :hint => play.ask_for_hint()
   }
 }
 

@@ -2,6 +2,7 @@
 import storage
 import extra/undo
 import ./game { Stroke }
+import ./hints { Hint, hint_for }
 import ./ledger { Ledger }
 import ./reaches { reaches }
 import ./scene { Scene }
@@ -17,6 +18,7 @@ pub var chosen_boat = 0
 
 // The stroke that the player is thinking about.
 pub var aim: Stroke? = none
+pub var hint: Hint? = none
 var history = undo.History<Scene>.new()
 
 pub live ledger = @saved_ledger.value
@@ -26,7 +28,7 @@ pub live outcome = @aim.map(stroke => @scene.after(stroke))
 pub live can_undo = @history.can_undo()
 
 pub fn visit(index: Int) {
-  @aim = none
+  forget_plans()
   @reach_index = index
   @scene = Scene(reaches[index].start())
   @chosen_boat = 0
@@ -53,7 +55,7 @@ pub fn look_away(stroke: Stroke) {
 
 pub fn take_stroke(stroke: Stroke) {
   if not can_take(stroke) { return }
-  @aim = none
+  forget_plans()
   @history.change(edit @scene, it => it = it.after(stroke))
   if @game.is_finished() { enter_in_ledger(copy @reach.name, u32(@game.strokes.size)) }
 }
@@ -61,13 +63,29 @@ pub fn take_stroke(stroke: Stroke) {
 fn enter_in_ledger(name: Str, strokes: u32) { @saved_ledger.change(it => it.record(name, strokes)) }
 
 pub fn take_back() {
-  @aim = none
+  forget_plans()
   @history.undo(edit @scene)
 }
 
 // This is a step like any other, so Undo brings the attempt back.
-pub fn restart() {
+pub fn rewind_to(keep: Int) {
+  forget_plans()
+  var earlier = Scene(@reach.start())
+  for stroke in @game.strokes[..keep] { earlier = earlier.after(stroke) }
+  @history.change(edit @scene, it => it = copy earlier)
+}
+
+pub fn restart() { rewind_to(0) }
+
+pub fn ask_for_hint() {
+  @hint = hint_for(@game, @reach.best_route())
+  some(:try_next(stroke)) = @hint else return
+  if stroke is :row(boat, _) { choose_boat(boat) }
+  aim_at(stroke)
+}
+
+// An aim or a hint is only good for the position that it was made in.
+fn forget_plans() {
   @aim = none
-  start = Scene(@reach.start())
-  @history.change(edit @scene, it => it = copy start)
+  @hint = none
 }

@@ -1,0 +1,31 @@
+// The Swan Marker's advice.
+import ./game { Game, Stroke }
+import ./solver { shortest_finish }
+
+// `keep` is how many of the player's strokes were on the route.
+pub type Hint = try_next(Stroke) | go_back(keep: Int)
+
+// A search this deep is over before the player would notice it.
+const lookahead = 4
+
+pub fn hint_for(game: Game, route: [Stroke]) -> Hint? {
+  if game.is_finished() { return none }
+  shared = shared_opening(game.strokes, route)
+  if shared == game.strokes.size { return :try_next(route[shared]) }
+  finish = shortest_finish(game, lookahead) else return :go_back(shared)
+  :try_next(finish[0])
+}
+
+fn shared_opening(taken: [Stroke], route: [Stroke]) -> Int {
+  var shared = 0
+  while shared < min(taken.size, route.size) and taken[shared] == route[shared] { shared += 1 }
+  shared
+}
+
+pub fn Hint.words(self) -> Text {
+  match self {
+    :try_next(:row(boat, to)) => "The Swan Marker would row boat {boat + 1} to {to.name()}."
+    :try_next(:hold) => "The Swan Marker would hold water."
+    :go_back(_) => "The Swan Marker sees no quick finish."
+  }
+}
