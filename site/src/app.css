@@ -12,8 +12,10 @@ main {
   outline: none;
 }
 
-header { grid-area: header; display: flex; flex-wrap: wrap; align-items: center; gap: 0.3rem }
-h1 { margin-right: auto; font-size: clamp(1.4rem, 3vw, 1.8rem); letter-spacing: -0.01em }
+header { grid-area: header; display: flex; flex-wrap: wrap; align-items: baseline; gap: 0 0.3rem }
+header p { margin-right: auto; color: var(--muted-foreground); font: italic 1.02rem var(--font-heading) }
+h1 { margin: 0 0.8rem 0 0; font-size: clamp(1.4rem, 3vw, 1.8rem); letter-spacing: -0.01em }
+header button { align-self: center }
 .heading { grid-area: heading }
 .table { grid-area: table }
 aside { grid-area: aside; display: grid; align-content: start; gap: 0.75rem }

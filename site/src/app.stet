@@ -7,14 +7,20 @@ import ./book { Book }
 import ./journey { Journey }
 import ./keys
 import ./play
+import ./rulebook { Rulebook }
 import ./tally { Heading, Result, Tally }
 
 var shows_ledger = false
+var shows_rules = false
 
 view Page() {
   <main on.keydown={keys.press(event)}>
     <header>
       <h1>"Counting the River Swans"</h1>
+      <p>"Pen each family between boats and bank, and hold it for one stroke."</p>
+      <button class="ghost" on.click={@shows_rules = true}>
+        <Icon name={icons.life_buoy}/>"How to play"
+      </button>
       <button class="ghost" on.click={@shows_ledger = true}>
         <Icon name={icons.book_open}/>"Ledger"
       </button>
@@ -26,6 +32,7 @@ view Page() {
       <Controls/>
     </div>
     <aside><Tally/><TieOrder/><Choices/></aside>
+    if @shows_rules { <Rulebook on.close={@shows_rules = false}/> }
     if @shows_ledger { <Book on.close={@shows_ledger = false}/> }
   </main>
 }

@@ -61,3 +61,23 @@ test "a restart by mistake can be undone" {
   tab.click("Undo")
   expect figures(tab)[0] == "2"
 }
+
+test "the rules open and close" {
+  tab = open_tab("/")
+  tab.click("How to play")
+  expect tab.is_visible("How to count a swan")
+  tab.press("escape")
+  expect not tab.is_visible("How to count a swan")
+}
+
+test "the page fits a phone" {
+  tab = open_tab("/")
+  tab.resize(360, 740)
+  tab.click("Reach 12, Abingdon")
+  expect not tab.overflows_horizontally(css("html"))
+}
+
+test "pressing things at random breaks nothing" {
+  set_time_limit(120s)
+  open_tab("/").run_random_steps(150)
+}

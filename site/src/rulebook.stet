@@ -1,0 +1,60 @@
+// How to play.
+import widgets/dialog
+import widgets/shortcuts
+import ./keys
+import ./pens { largest_pen }
+import ./reactions { alarm_range }
+
+pub view Rulebook(on.close) {
+  <dialog.Dialog class="rulebook" aria-label="How to play" on.close={on.close()}>
+    <header>
+      <h2>"How to count a swan"</h2>
+      <button on.click={on.close()}>"Close"</button>
+    </header>
+    <p class="story">
+      "Every July, the Swan Marker's crews row up the Thames to count the year's cygnets. Count every family on each reach, in as few strokes as you can. Par is the fewest possible."
+    </p>
+    <div class="pages">
+      <section><Strokes/></section>
+      <section><Pens/><Keys/></section>
+    </div>
+  </dialog.Dialog>
+}
+
+view Strokes() {
+  <h3>"A stroke"</h3>
+  <p>
+    "Row either end of a boat into a free square beside it, and the other end follows. Or hold water, and keep every boat still. Either costs one stroke."
+  </p>
+  <h3>"Then the birds move"</h3>
+  <ol>
+    <li>
+      <b>"Adults flee. "</b>
+      "Each one within {alarm_range} steps of the boat that moved glides up to 2 steps, to the square that's farthest from the nearest boat."
+    </li>
+    <li>
+      <b>"Cygnets follow. "</b>
+      "Each one that isn't beside a parent swims up to 2 steps, as near to one as it can get."
+    </li>
+    <li>
+      <b>"The rest drift "</b>
+      "one square along the ripples, if there's room. Pale water is still."
+    </li>
+  </ol>
+  <p>
+    "No step is diagonal, or passes through a boat or a bird. Birds choose in the order of their tags, and settle ties by the numbered diagram."
+  </p>
+}
+
+view Pens() {
+  <h3>"The count"</h3>
+  <p>
+    "A pen is up to {largest_pen} squares of water, shut in by boats and bank. The floats at the ends of a reach aren't a wall. Get a whole family into one pen, and keep it shut in for one more stroke. Counted birds stay, and get in the way."
+  </p>
+}
+
+view Keys() {
+  <h3>"Keys"</h3>
+  <shortcuts.Sheet class="keys" commands={keys.commands}/>
+  <p>"Press an arrow again to aim the boat's other end, and Enter to row."</p>
+}
