@@ -7,3 +7,10 @@ h2 { font-size: 1.7rem }
 .book :global(td) { height: auto; padding-block: 0.4rem; font: 1.02rem var(--font-heading); font-variant-numeric: lining-nums }
 .waiting { color: var(--muted-foreground); font-style: italic }
 .at-par { color: var(--primary-text); font-weight: 700 }
+
+/* A phone has no room for the adults and the cygnets. */
+@media (width < 36rem) {
+  .book { padding-inline: 0.8rem }
+  .book :global(:is(th, td)) { padding-inline: 0.3rem }
+  .book :global(:is(th, td):is(:nth-child(2), :nth-child(3))) { display: none }
+}

@@ -25,8 +25,8 @@ fn line_for(reach: Reach, ledger: Ledger) -> Line {
 pub view Book(on.close) {
   live columns = [
     column("reach", "Reach", sortable: false),
-    column("adults", "Adults", sortable: false, cell_class: "wide-only"),
-    column("cygnets", "Cygnets", sortable: false, cell_class: "wide-only"),
+    column("adults", "Adults", sortable: false),
+    column("cygnets", "Cygnets", sortable: false),
     column("strokes", "Strokes", sortable: false),
     column("par", "Par", sortable: false),
     column("result", "Result", sortable: false),

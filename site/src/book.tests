@@ -77,3 +77,13 @@ test "saved text that makes no sense is a fresh start" {
   tab.reload()
   expect tab.texts(css("h2")) == ["Sunbury"] and tab.count(css("nav .done")) == 0
 }
+
+test "on a phone, the ledger's figures stay under their own headings" {
+  tab = open_tab("/")
+  tab.resize(360, 740)
+  tab.store(:local, "ledger", `{"best":{"Sunbury":6}}`)
+  tab.click("Ledger")
+  expect not tab.overflows_horizontally(css("dialog div:has(> table)"))
+  expect tab.texts(css("thead th")) == ["Reach", "Strokes", "Par", "Result"]
+  expect tab.texts(css("tbody tr:first-child td span")) == ["Sunbury", "6", "4", "2 over par"]
+}
