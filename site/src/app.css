@@ -5,7 +5,7 @@ main {
     "header header" auto
     "journey journey" auto
     "table heading" auto
-    "table aside" 1fr / minmax(0, max(36rem, (100dvh - 13.5rem) * 1080 / 700)) 20.5rem;
+    "table aside" 1fr / minmax(0, max(36rem, (100dvh - 12.5rem) * 1080 / 700)) 20.5rem;
   justify-content: center;
   gap: 0.7rem 1.6rem;
   padding: 0.8rem 1.25rem;
@@ -24,4 +24,5 @@ aside { grid-area: aside; display: grid; align-content: start; gap: 0.75rem }
 
 @media (width < 56rem) {
   main { grid-template: "header" "journey" "heading" "table" "aside" / minmax(0, 44rem); padding-inline: 0.6rem }
+  header p { display: none }
 }

@@ -5,7 +5,7 @@ svg { display: block; width: 100%; height: auto; border-radius: 14px; user-selec
 .bird { transition: translate 0.6s 0.15s ease-in-out }
 .bird.cygnet { transition-delay: 0.3s }
 
-.pen { fill: #ffe08a70; stroke: var(--gold); stroke-width: 5; animation: close 0.5s 0.35s backwards }
+.pen { fill: #a8ecff80; stroke: var(--gold); stroke-width: 7; animation: close 0.5s 0.35s backwards }
 
 @keyframes close {
   from { opacity: 0 }

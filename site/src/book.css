@@ -1,5 +1,7 @@
 .book { width: min(42rem, 100vw - 1rem); max-width: none; border-left: 10px solid #8c2420; background: var(--sheet) }
 header { display: flex; align-items: start; justify-content: space-between; gap: 1rem }
+hgroup { flex: 1 }
+.seal { width: 3.8rem; border-radius: 50%; outline: 2px dotted var(--gold); outline-offset: -5px; background: #8c2420; rotate: -8deg }
 h2 { font-size: 1.7rem }
 .total { color: var(--foreground); font: italic 1.15rem/1.3 var(--font-heading) }
 

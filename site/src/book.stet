@@ -4,6 +4,7 @@ import extra/data_table { column }
 import widgets/dialog
 import ./commentary { against_par }
 import ./ledger { Ledger }
+import ./pieces { Adult }
 import ./play
 import ./reaches { Reach, reaches }
 
@@ -37,6 +38,11 @@ pub view Book(on.close) {
 
   <dialog.Dialog class="book" aria-label="The ledger" on.close={on.close()}>
     <header>
+      if play.ledger.is_complete() {
+        <svg class="seal" viewBox="-62 -68 124 124" role="img" aria-label="The Swan Marker's seal">
+          <Adult/>
+        </svg>
+      }
       <hgroup>
         <h2>
           if play.ledger.is_complete() { "The final ledger" } else { "The ledger so far" }

@@ -14,7 +14,7 @@ pub view TieOrder() {
     <div>
       <h3>"Where a swan goes"</h3>
       <p>
-        "It takes the reachable square that's farthest from the nearest boat. Ties go in this order: stay, one step, then two, clockwise from upstream."
+        "It takes the reachable square that's farthest from the nearest boat. Ties go in this order: stay, one step, then two, clockwise from the right."
       </p>
     </div>
   </section>

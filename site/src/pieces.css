@@ -22,6 +22,11 @@ path { stroke-linecap: round; stroke-linejoin: round }
 .tag.counted rect { fill: #fffefa; stroke: var(--family) }
 .tag.counted text { fill: var(--family) }
 
+@container (width < 34rem) {
+  .tag > * { scale: 1.35 }
+  .boater, .boat-number { scale: 1.3 }
+}
+
 .turning { transition: rotate 0.45s ease-in-out }
 .halo { fill: none; stroke: #123c4630; stroke-width: 12; transition: stroke 0.2s }
 .halo.chosen { stroke: #fff4c2 }

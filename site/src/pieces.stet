@@ -7,7 +7,7 @@ pub view Swan(bird: Bird, faces_left: Bool, is_counted: Bool) {
       if bird.is_adult { <Adult/> } else { <Cygnet/> }
     </g>
   </g>
-  <g class="tag" class.counted={is_counted} transform="translate(0 34)">
+  <g class="tag" class.counted={is_counted} transform="translate(-20 33)">
     <rect
       x={if is_counted { -27 } else { -19 }}
       y="-11"

@@ -25,7 +25,7 @@ pub fn Reach.cygnets(self) -> Int { @start().river.birds.count(bird => not bird.
 pub const reaches: List<Reach> = [
   Reach {
     name: "Sunbury",
-    advice: "Row across the mouth of the bay, and then hold water for one stroke while the family is counted.",
+    advice: "Row right until you block the mouth of the swans' bay. Then hold water for one stroke, while they're counted.",
     chart: """
       #....#####
       <<<<<<<<<<

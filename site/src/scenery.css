@@ -8,6 +8,7 @@ path { fill: none; stroke-linecap: round; stroke-linejoin: round }
 .shade { stroke: #123c4624; stroke-width: 12 }
 .grid { fill: none; stroke: #ffffff17; stroke-width: 1.5 }
 .coordinate { fill: #12302ab0; font: italic 19px var(--font-heading); text-anchor: middle }
+.coordinate.afloat { fill: #e6f6f8 }
 
 .ripple { stroke: #d8f3f7; stroke-width: 3; opacity: 0.35; animation: flow 3.6s linear infinite }
 

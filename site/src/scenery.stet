@@ -38,7 +38,14 @@ pub view Scenery(chart: Chart) {
     <text class="coordinate" x={x * 100 + 50} y="-26">{column_name(x)}</text>
   }
   for y in 0..rows {
-    <text class="coordinate" x="-22" y={y * 100 + 56}>"{y + 1}"</text>
+    <text
+      class="coordinate"
+      class.afloat={chart.is_water(Square { x: 0, y })}
+      x="-22"
+      y={y * 100 + 56}
+    >
+      "{y + 1}"
+    </text>
   }
 }
 

@@ -1,4 +1,5 @@
 // How the reach is going, and how it went.
+import ./chart { rows }
 import ./commentary { against_par, members }
 import ./game { Standing }
 import ./play
@@ -41,7 +42,11 @@ pub view Tally() {
 pub view Result(on.read_ledger) {
   live strokes = play.game.strokes.size
 
-  <section class="result" aria-label="Result">
+  // The card keeps to the other bank from the last pens, so that they can be seen.
+  live pens = play.scene.pens()
+  live is_low = 2 * @pens.count(square => square.y < rows / 2) > @pens.size
+
+  <section class="result" class.low={@is_low} aria-label="Result">
     <p class="eyebrow">"{play.reach.name} is counted"</p>
     <h2>"All up!"</h2>
     <p class="verdict">
