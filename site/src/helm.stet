@@ -69,6 +69,7 @@ view Target(index: Int, boat: Boat, to: Square) {
   // A finger can't hover, so its first tap only aims.
   var is_first_tap = false
   live stroke = Stroke.row(index, to)
+  live is_hinted = play.hint == :try_next(@stroke)
   live heading = Direction.all.first_where(it => boat.covers(it.turned(2).from(to)))
 
   fn press() {
@@ -82,7 +83,8 @@ view Target(index: Int, boat: Boat, to: Square) {
     aria-label="Row to {to.name()}"
     style.grid-column-start={to.x + 1}
     style.grid-row-start={to.y + 1}
-    class.hinted={play.hint == :try_next(@stroke)}
+    autofocus={@is_hinted}
+    class.hinted={@is_hinted}
     class.aimed={play.aim == @stroke}
     on.pointerdown={@is_first_tap = event.touch and play.aim != @stroke}
     on.pointerenter={if not event.touch { play.aim_at(@stroke) }}
@@ -90,6 +92,7 @@ view Target(index: Int, boat: Boat, to: Square) {
     on.focus={play.aim_at(@stroke)}
     on.blur={play.look_away(@stroke)}
     on.click={press()}
+    on.keydown.enter.prevent={play.take_stroke(play.aim else @stroke)}
   >
     if @heading is some(heading) {
       <span style.rotate="{heading.degrees}deg"><Icon name={icons.arrow_right}/></span>

@@ -31,3 +31,16 @@ test "a key for the bank, or for a boat that isn't there, does nothing" {
   for key in "3 down enter".words() { tab.press(key) }
   expect figures(tab)[0] == "0" and tab.count(css(".target")) == 4
 }
+
+test "Enter takes the stroke that's forecast, even if a hint has changed it" {
+  tab = open_tab("/")
+  for key in "up h enter".words() { tab.press(key) }
+  expect tab.attribute("Boat 1", "aria-description") == "From d4 to e4"
+  for key in "h enter".words() { tab.press(key) }
+  expect tab.attribute("Boat 1", "aria-description") == "From e4 to f4"
+
+  // Here the hint is to hold water.
+  tab.click("Reach 3, Penton Hook")
+  for key in "up h enter".words() { tab.press(key) }
+  expect figures(tab)[0] == "1" and tab.attribute("Boat 1", "aria-description") == "From b4 to c4"
+}
