@@ -81,3 +81,17 @@ test "pressing things at random breaks nothing" {
   set_time_limit(120s)
   open_tab("/").run_random_steps(150)
 }
+
+test "partway through a reach, only the penned family is marked as counted" {
+  tab = open_tab("/")
+  tab.click("Reach 8, Henley")
+  row(tab, route("2:g5 hold"))
+  expect figures(tab) == ["2", "8", "3 of 6"]
+  expect tab.texts(css(".families em")) == ["Loose", "Counted"]
+  expect tab.texts(css(".bird")) == ["A1", "A2", "A3", "✓B1", "✓B2", "✓B3"]
+  expect tab.attribute(css(".boat + .boat .turning"), "style") == "rotate: 90deg;"
+
+  // The pen is e5, f5, e6 and f6, so its outline bends at these four corners.
+  pen = tab.attribute(css(".pen"), "d") else panic("the pen has no outline")
+  expect ["Q400 400", "Q600 400", "Q600 600", "Q400 600"].all(corner => pen.contains(corner))
+}

@@ -26,3 +26,13 @@ test "a startled swan's distances are shown, before the stroke and after it" {
   expect tab.is_visible("Startled by the last stroke")
   expect tab.texts(css(".choices figcaption")) == ["A1 to g6"]
 }
+
+test "a square that lost a tie is marked" {
+  tab = open_tab("/")
+  tab.click("Reach 7, Marlow")
+  tab.hover("Row to d3")
+  expect tab.texts(css(".choices figcaption")) == ["A1 to e6", "A2 to e5", "B1 stays at f3"]
+
+  // For A2, d6 is as far from the boats as e5, but it's eighth in the order and e5 is seventh.
+  expect tab.attribute(css(".tied"), "transform") == "translate(0 40)"
+}

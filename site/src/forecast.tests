@@ -35,3 +35,10 @@ test "a stroke that would close a pen shows the pen" {
   tab.hover("Row to g4")
   expect tab.count(css(".future-pen")) == 1
 }
+
+test "holding water forecasts the drift" {
+  tab = open_tab("/")
+  tab.click("Reach 3, Penton Hook")
+  tab.hover("Hold water")
+  expect tab.count(css(".course.drifting")) == 3 and tab.count(css(".alarm")) == 0
+}
