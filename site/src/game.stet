@@ -20,6 +20,10 @@ pub type Game {
     every j in 0..i { @counted[i] != @counted[j] }
   }
   claim every bird in @counted { 0 <= bird < @river.birds.size }
+  // A family is never counted in part.
+  claim every bird in @counted {
+    every i, other in @river.birds { other.family != @river.birds[bird].family or @counted.has(i) }
+  }
   claim every family in @penned { family_pen(@river, family) is not none }
 
 pub fn Game.new(river: River) -> Game { Game { river } }
@@ -54,8 +58,7 @@ pub fn Game.play(edit self, stroke: Stroke) -> ignorable List<Reaction> {
     @penned.has(family) == (family_pen(@river, family) is not none)
   }
 
-  // A bird is counted just when its family has been penned for two strokes running, and it stays
-  // so.
+  // A bird is counted just when its family has been penned for two strokes running, and stays so.
   claim every i, bird in @river.birds {
     @counted.has(i)
       == ((old @counted).has(i) or ((old @penned).has(bird.family) and @penned.has(bird.family)))
@@ -99,4 +102,8 @@ pub fn Game.standing(self, family: Family) -> Standing {
   if @penned.has(family) { :penned } else { :loose }
 }
 
-pub fn Game.is_finished(self) -> Bool { @counted.size == @river.birds.size }
+pub fn Game.is_finished(self) -> Bool {
+  claim result == every bird in 0..@river.birds.size { @counted.has(bird) }
+
+  @families().all(family => @standing(family) == :counted)
+}

@@ -20,6 +20,12 @@ pub fn candidates(from: Square) -> List<Square> {
 
 // A bird can stay, or swim one or two steps through free water.
 pub fn can_reach(river: River, from: Square, to: Square) -> Bool {
+  claim result
+    == (to == from
+      or (river.is_free(to) and any via: Square {
+        from.is_beside(via) and river.is_free(via) and (via == to or via.is_beside(to))
+      }))
+
   if to == from { return true }
   if not river.is_free(to) { return false }
   from.is_beside(to) or from.neighbors().any(via => via.is_beside(to) and river.is_free(via))
