@@ -41,6 +41,9 @@ pub fn clearance(river: River, square: Square) -> Int {
 
 // The steps from a square to the nearest of a cygnet's parents.
 pub fn steps_to_nearest(parents: [Square], square: Square) -> Int {
+  claim every parent in parents { result <= parent.steps_to(square) }
+  claim any parent in parents { result == parent.steps_to(square) }
+
   parents.map(parent => parent.steps_to(square)).min() else panic("the cygnet has no parent")
 }
 
