@@ -1,6 +1,6 @@
 // Charts and steps that several files' tests use.
 import test_tabs { BrowserTab, css }
-import ./game { Stroke }
+import ./game { Game, Stroke }
 
 pub const pond = """
   ..........
@@ -19,6 +19,11 @@ pub const bays = """
   <<<<<<<<<<
   ##########
   """
+
+pub fn after_strokes(take game: Game, strokes: [Stroke]) -> Game {
+  for stroke in strokes { game.play(stroke) }
+  game
+}
 
 // Takes strokes on the page, by the buttons that a player would press.
 pub fn row(tab: BrowserTab, strokes: [Stroke]) {

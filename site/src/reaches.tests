@@ -1,3 +1,4 @@
+import ./helpers { after_strokes }
 import ./pens { family_pen }
 import ./solver { shortest_finish }
 
@@ -21,4 +22,12 @@ test "par can't be beaten" {
   set_time_limit(300s)
   reach = reaches[each(0..reaches.size)]
   expect shortest_finish(reach.start(), reach.par() - 1) is none
+}
+
+// A search that missed finishes would pass the test above, but not this one.
+test "the search finds a finish in par by itself" {
+  set_time_limit(600s)
+  reach = reaches[each(0..reaches.size)]
+  finish = shortest_finish(reach.start(), reach.par()) else []
+  expect finish.size == reach.par() and after_strokes(reach.start(), finish).is_finished()
 }
