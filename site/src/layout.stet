@@ -5,7 +5,7 @@ import ./river { Boat, Family, River }
 import ./square { square }
 
 // A boat is written from stern to bow, as "a3-b3". A bird is its family's letter and its square,
-// as "A:f2" for an adult or "a:f1" for a cygnet.
+// as "A:f2" for an adult or "a:f1" for a cygnet, which has to come after one of its parents.
 pub fn lay_out(picture: Str, boats: Str, birds: Str) -> River {
   var river = River(Chart(picture))
   for word in boats.words() {

@@ -43,7 +43,8 @@ fn Model.swim(edit self, bird: Int, cost: fn(Square) -> Int) {
 
 fn Model.play(edit self, stroke: Stroke) {
   birds = copy @river.birds
-  var resting = List.filled_by(birds.size, i => i)
+  by_tag = List.filled_by(birds.size, i => i).sorted_by(i => birds[i].tag())
+  var resting = copy by_tag
   if stroke is :row(boat, to) {
     stern = [@boats[boat].bow, @boats[boat].stern].sorted_by(end => gap(end, [to]))[0]
     @boats[boat] = Boat { bow: to, stern }
@@ -53,9 +54,9 @@ fn Model.play(edit self, stroke: Stroke) {
     resting.retain(i => not startled.has(i))
   }
 
-  for i, bird in birds {
+  for i in by_tag {
     adults = List.filled_by(birds.size, j => j).filter(j => birds[j].is_adult)
-    parents = adults.filter(j => birds[j].family == bird.family).map(j => @places[j])
+    parents = adults.filter(j => birds[j].family == birds[i].family).map(j => @places[j])
     if gap(@places[i], parents) > 1 {
       @swim(i, square => gap(square, parents))
       resting.retain(other => other != i)

@@ -1,7 +1,7 @@
 import ./helpers { bays, pond }
 import ./layout { lay_out }
 
-// Where the birds end up, if the first boat has just been rowed to where it is.
+// Where the birds end up, by tag, if the first boat has just been rowed to where it is.
 fn after(picture: Str, boats: Str, birds: Str) -> Text {
   var river = lay_out(picture, boats, birds)
   rowed = copy river.boats.first()
@@ -26,6 +26,13 @@ test "a boat that lies still startles nobody" { expect after(pond, "a1-b1 f3-g3"
 test "adults choose in turn, so the first can take the second's square" {
   expect after(pond, "b3-c3", "B:c4") == "e4"
   expect after(pond, "b3-c3", "A:d3 B:c4 C:f3") == "e4 d5 f3"
+}
+
+test "birds choose in the order of their tags, however they're listed" {
+  expect after(pond, "a3-b3", each("A:c3 B:d3", "B:d3 A:c3")) == "d4 f3"
+
+  // Both cygnets would like e3.
+  expect after(pond, "", each("A:j3 a:c3 B:a3 b:g3", "B:a3 b:g3 A:j3 a:c3")) == "j3 e3 a3 f3"
 }
 
 test "a cygnet follows its own parent, and has no fear of boats" {

@@ -28,6 +28,12 @@ pub data Bird { family: Family, number: Int, is_adult: Bool }
 
 pub fn Bird.tag(self) -> Text { "{@family.letter}{@number}" }
 
+// Tags go by letter, and then by number.
+spec fn is_tagged_before(bird: Bird, other: Bird) -> Bool {
+  bird.family.letter[0] < other.family.letter[0]
+    or (bird.family == other.family and bird.number < other.number)
+}
+
 pub fn Bird.title(self) -> Text {
   if @is_adult { "Swan {@tag()}" } else { "Cygnet {@tag()}" }
 }
@@ -40,6 +46,14 @@ pub type River {
   pub readonly places: List<Square> = [],
 }
   claim @places.size == @birds.size
+  // The birds are in the order of their tags, which is the order that they choose in.
+  claim every i in 0..@birds.size {
+    every j in 0..i { is_tagged_before(@birds[j], @birds[i]) }
+  }
+  // Every cygnet has a parent to follow.
+  claim every bird in @birds {
+    any other in @birds { other.family == bird.family and other.is_adult }
+  }
   // Everything is afloat, and each boat is in one piece.
   claim every place in @places { @chart.is_water(place) }
   claim every boat in @boats {
@@ -66,11 +80,16 @@ pub fn River.add_boat(edit self, boat: Boat) {
   @boats.push(boat)
 }
 
+// Gives the bird its family's next tag, whichever family came first. A cygnet's parent has to be
+// there already.
 pub fn River.add_bird(edit self, family: Family, is_adult: Bool, place: Square) {
   if not @is_free(place) { panic("the bird has no room") }
-  number = @birds.count(bird => bird.family == family) + 1
-  @birds.push(Bird { family, number, is_adult })
-  @places.push(place)
+  has_adult = @birds.any(bird => bird.family == family and bird.is_adult)
+  if not (is_adult or has_adult) { panic("the cygnet has no parent") }
+  at = @birds.find_where(bird => Int(bird.family) > Int(family)) else @birds.size
+  number = if at > 0 and @birds[at - 1].family == family { @birds[at - 1].number + 1 } else { 1 }
+  @birds.insert(at, Bird { family, number, is_adult })
+  @places.insert(at, place)
 }
 
 pub fn River.places_where(self, is_wanted: pure fn(Bird) -> Bool) -> List<Square> {

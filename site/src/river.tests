@@ -23,3 +23,10 @@ test "birds are numbered within their family" {
   expect river.birds.map(bird => bird.tag()) == ["A1", "A2", "B1", "B2", "B3"]
   expect river.birds.map(bird => bird.is_adult) == [true, false, true, true, false]
 }
+
+test "birds are kept in the order of their tags, however they're listed" {
+  river = lay_out(bays, "", "C:a3 A:b3 B:c3 c:d3 a:e3")
+  expect river.birds.map(bird => bird.title())
+    == ["Swan A1", "Cygnet A2", "Swan B1", "Swan C1", "Cygnet C2"]
+  expect river.places.map(place => place.name()) == ["b3", "e3", "c3", "a3", "d3"]
+}
