@@ -1,8 +1,9 @@
 // One attempt at a reach: the strokes so far, and who has been counted.
 import ./pens { family_pen }
-import ./reactions { Reaction, react }
+import ./reactions { Reaction, react, tells_each_move }
 import ./river { Bird, Family, River }
 import ./square { Square }
+import ./stir { birds_react }
 
 // To hold water is to keep every boat still, and it costs a stroke like any other.
 pub type Stroke = row(boat: Int, to: Square) | hold
@@ -50,10 +51,22 @@ pub fn Game.after(self, stroke: Stroke) -> Game {
   next
 }
 
+// Just the one boat moves, by a stroke that's allowed, and the birds react to it in its new place.
+pub spec fn is_outcome(before: River, stroke: Stroke, after: River) -> Bool {
+  :row(boat, to) = stroke else return birds_react(before, none, after)
+  before.can_row(boat, to) and any rowed: River {
+    rowed.boats == before.boats.with_item_at(boat, before.boats[boat].rowed_to(to))
+      and (rowed.chart, rowed.birds, rowed.places) == (before.chart, before.birds, before.places)
+      and birds_react(rowed, rowed.boats[boat], after)
+  }
+}
+
 // Takes a stroke, and returns what the birds did about it.
 pub fn Game.play(edit self, stroke: Stroke) -> ignorable List<Reaction> {
   claim @strokes == old @strokes + [stroke]
   claim @river.birds == old @river.birds
+  claim is_outcome(old @river, stroke, @river)
+  claim tells_each_move(result, old @river.places, @river.places)
   claim every family: Family {
     @penned.has(family) == (family_pen(@river, family) is not none)
   }
@@ -74,6 +87,9 @@ pub fn Game.play(edit self, stroke: Stroke) -> ignorable List<Reaction> {
 }
 
 fn move_everything(edit river: River, stroke: Stroke) -> List<Reaction> {
+  claim river.birds == old river.birds and is_outcome(old river, stroke, river)
+  claim tells_each_move(result, old river.places, river.places)
+
   :row(boat, to) = stroke else return react(edit river, none)
   if not river.can_row(boat, to) { panic("that stroke isn't allowed") }
   river.row(boat, to)

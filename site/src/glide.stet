@@ -14,6 +14,9 @@ pub const tie_order: List<(Int, Int)> = [
 pub fn candidates(from: Square) -> List<Square> {
   claim every square: Square { result.has(square) == (from.steps_to(square) <= 2) }
   claim result.first() == from
+  claim result.size == tie_order.size and every rank, square in result {
+    square.x == from.x + tie_order[rank].0 and square.y == from.y + tie_order[rank].1
+  }
 
   tie_order.map(((right, down)) => from.shifted(right, down))
 }

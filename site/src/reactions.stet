@@ -2,6 +2,7 @@
 import ./glide
 import ./river { Boat, River }
 import ./square { Square }
+import ./stir { is_startled, is_stray, is_turn_of }
 
 // A boat that has just been rowed startles the adults within this many steps.
 pub const alarm_range = 2
@@ -16,27 +17,93 @@ pub type Cause = startled(clearances: List<Int?>) | following | drifting
 
 pub data Reaction { key bird: Int, from: Square, to: Square, cause: Cause }
 
+// The reactions tell of every bird that moved, and of none twice.
+pub spec fn tells_each_move(reactions: [Reaction], before: [Square], after: [Square]) -> Bool {
+  is_true = every reaction in reactions {
+    before.get(reaction.bird) == reaction.from and after.get(reaction.bird) == reaction.to
+  }
+
+  has_none_twice = every i in 0..reactions.size {
+    every j in 0..i { reactions[i].bird != reactions[j].bird }
+  }
+
+  is_complete = every bird, from in before {
+    has_reacted(reactions, bird) or after.get(bird) == from
+  }
+
+  is_true and has_none_twice and is_complete
+}
+
+fn has_reacted(reactions: [Reaction], bird: Int) -> Bool {
+  reactions.any(reaction => reaction.bird == bird)
+}
+
 // Moves the birds, each at most once, and returns what they did in the order that they did it.
 // `rowed` is none if every boat held still.
 pub fn react(edit river: River, rowed: Boat?) -> List<Reaction> {
   // No bird is lost, and nothing but the birds moves.
   claim river.birds == old river.birds and river.boats == old river.boats
+  claim stir.birds_react(old river, rowed, river)
+  claim tells_each_move(result, old river.places, river.places)
+  claim every bird in 0..river.birds.size {
+    is_startled(old river, rowed, bird)
+      == result.any(it => it.bird == bird and it.cause is :startled(_))
+  }
 
-  var reactions = List<Reaction>()
-  if rowed is some(boat) { startle_adults(edit river, boat, edit reactions) }
-  call_cygnets(edit river, edit reactions)
-  carry_resting_birds(edit river, edit reactions)
-  reactions
+  // Whatever happens, no bird ends a stroke more than one glide from where it began.
+  claim every bird, from in old river.places { from.steps_to(river.places[bird]) <= 2 }
+
+  var reactions = startle_adults(edit river, rowed)
+  spec fled = river
+  reactions += call_cygnets(edit river)
+  spec followed = river
+  prove tells_each_move(reactions, old river.places, river.places)
+  prove every bird in 0..river.birds.size {
+    has_reacted(reactions, bird) == (is_startled(old river, rowed, bird) or is_stray(fled, bird))
+  }
+
+  drifts = carry_resting_birds(edit river, reactions)
+  prove stir.the_rest_drift(followed, stir.resting(old river, rowed, fled), river)
+  reactions + drifts
 }
 
-fn startle_adults(edit river: River, boat: Boat, edit reactions: List<Reaction>) {
+fn startle_adults(edit river: River, rowed: Boat?) -> List<Reaction> {
+  claim stir.adults_flee(old river, rowed, river)
+  claim tells_each_move(result, old river.places, river.places)
+  claim every bird: Int {
+    has_reacted(result, bird) == is_startled(old river, rowed, bird)
+  }
+
+  claim every reaction in result {
+    reaction.cause is :startled(_) and reaction.from.steps_to(reaction.to) <= 2
+  }
+
+  var reactions = List<Reaction>()
+  boat = rowed else return reactions
   for bird in 0..river.birds.size {
+    invariant is_turn_of(bird, river, old river, river)
+    invariant tells_each_move(reactions, old river.places, river.places)
+    invariant every i: Int {
+      has_reacted(reactions, i) == (i < bird and is_startled(old river, rowed, i))
+    }
+
+    invariant every i in 0..bird {
+      if is_startled(old river, rowed, i) {
+        any seen: River {
+          is_turn_of(i, seen, old river, river)
+            and river.places[i] == glide.open_water(seen, (old river).places[i])
+        }
+      }
+    }
+
     from = river.places[bird]
     if not river.birds[bird].is_adult or boat.steps_to(from) > alarm_range { continue }
     to = glide.open_water(river, from)
     reactions.push(Reaction { bird, from, to, cause: :startled(clearances_around(river, from)) })
     river.move_bird(bird, to)
   }
+
+  reactions
 }
 
 fn clearances_around(river: River, from: Square) -> List<Int?> {
@@ -45,25 +112,75 @@ fn clearances_around(river: River, from: Square) -> List<Int?> {
   })
 }
 
-fn call_cygnets(edit river: River, edit reactions: List<Reaction>) {
+fn call_cygnets(edit river: River) -> List<Reaction> {
+  claim stir.cygnets_follow(old river, river)
+  claim tells_each_move(result, old river.places, river.places)
+  claim every bird: Int { has_reacted(result, bird) == is_stray(old river, bird) }
+  claim every reaction in result {
+    reaction.cause == :following and reaction.from.steps_to(reaction.to) <= 2
+  }
+
+  var reactions = List<Reaction>()
   for bird in 0..river.birds.size {
+    invariant is_turn_of(bird, river, old river, river)
+    invariant tells_each_move(reactions, old river.places, river.places)
+    invariant every i: Int {
+      has_reacted(reactions, i) == (i < bird and is_stray(old river, i))
+    }
+
+    invariant every i in 0..bird {
+      if is_stray(old river, i) {
+        any seen: River {
+          is_turn_of(i, seen, old river, river)
+            and river.places[i]
+              == glide.toward_parents(seen, (old river).places[i], seen.parents_of(i))
+        }
+      }
+    }
+
     if river.birds[bird].is_adult { continue }
     from = river.places[bird]
-    family = river.birds[bird].family
-    parents = river.places_where(other => other.family == family and other.is_adult)
+    parents = river.parents_of(bird)
     if parents.any(parent => parent.is_beside(from)) { continue }
     to = glide.toward_parents(river, from, parents)
     reactions.push(Reaction { bird, from, to, cause: :following })
     river.move_bird(bird, to)
   }
+
+  reactions
 }
 
 // A bird that drifts may make room for the one behind it, so this goes round until none can.
-fn carry_resting_birds(edit river: River, edit reactions: List<Reaction>) {
+fn carry_resting_birds(edit river: River, earlier: [Reaction]) -> List<Reaction> {
+  claim stir.the_rest_drift(
+    old river,
+    range_list(0, river.birds.size).map(bird => not has_reacted(earlier, bird)),
+    river,
+  )
+  claim tells_each_move(result, old river.places, river.places)
+  claim every reaction in result {
+    reaction.cause == :drifting
+      and not has_reacted(earlier, reaction.bird)
+      and river.chart.downstream_of(reaction.from) == reaction.to
+  }
+
+  var reactions = List<Reaction>()
   loop {
+    invariant tells_each_move(reactions, old river.places, river.places)
+
     reacted_before = reactions.size
     for bird in 0..river.birds.size {
-      if reactions.any(reaction => reaction.bird == bird) { continue }
+      invariant tells_each_move(reactions, old river.places, river.places)
+      invariant reactions.size >= reacted_before
+      invariant if reactions.size == reacted_before {
+        every i in 0..bird {
+          if river.chart.downstream_of(river.places[i]) is some(next) and river.is_free(next) {
+            has_reacted(earlier, i) or has_reacted(reactions, i)
+          }
+        }
+      }
+
+      if has_reacted(earlier, bird) or has_reacted(reactions, bird) { continue }
       from = river.places[bird]
       to = river.chart.downstream_of(from) else continue
       if not river.is_free(to) { continue }
@@ -71,6 +188,6 @@ fn carry_resting_birds(edit river: River, edit reactions: List<Reaction>) {
       river.move_bird(bird, to)
     }
 
-    if reactions.size == reacted_before { return }
+    if reactions.size == reacted_before { return reactions }
   }
 }

@@ -101,6 +101,21 @@ pub fn River.places_where(self, is_wanted: pure fn(Bird) -> Bool) -> List<Square
   found
 }
 
+// Where the adults of a bird's family are.
+pub fn River.parents_of(self, bird: Int) -> List<Square> {
+  require 0 <= bird < @birds.size
+  claim every square: Square {
+    result.has(square) == any i, other in @birds {
+      other.is_adult and other.family == @birds[bird].family and @places[i] == square
+    }
+  }
+
+  claim not result.is_empty()
+
+  family = @birds[bird].family
+  @places_where(other => other.family == family and other.is_adult)
+}
+
 pub fn River.has_boat_at(self, square: Square) -> Bool { @boats.any(boat => boat.covers(square)) }
 
 pub fn River.is_free(self, square: Square) -> Bool {
