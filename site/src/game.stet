@@ -1,5 +1,5 @@
 // One attempt at a reach: the strokes so far, and who has been counted.
-import ./pens { family_pen }
+import ./pens { family_pen, is_shut_in }
 import ./reactions { Reaction, react, tells_each_move }
 import ./river { Bird, Family, River }
 import ./square { Square }
@@ -26,6 +26,10 @@ pub type Game {
     every i, other in @river.birds { other.family != @river.birds[bird].family or @counted.has(i) }
   }
   claim every family in @penned { family_pen(@river, family) is not none }
+  // No family that a stroke has shut in is overlooked.
+  claim every family: Family {
+    if is_shut_in(@river, family) and not @strokes.is_empty() { @penned.has(family) }
+  }
 
 pub fn Game.new(river: River) -> Game { Game { river } }
 
@@ -70,6 +74,8 @@ pub fn Game.play(edit self, stroke: Stroke) -> ignorable List<Reaction> {
   claim every family: Family {
     @penned.has(family) == (family_pen(@river, family) is not none)
   }
+
+  claim every family: Family { @penned.has(family) == is_shut_in(@river, family) }
 
   // A bird is counted just when its family has been penned for two strokes running, and stays so.
   claim every i, bird in @river.birds {
