@@ -67,6 +67,9 @@ pub spec fn is_outcome(before: River, stroke: Stroke, after: River) -> Bool {
 
 // Takes a stroke, and returns what the birds did about it.
 pub fn Game.play(edit self, stroke: Stroke) -> ignorable List<Reaction> {
+  require @allows(stroke)
+  claim never panics
+  claim terminates
   claim @strokes == old @strokes + [stroke]
   claim @river.birds == old @river.birds
   claim is_outcome(old @river, stroke, @river)

@@ -57,6 +57,7 @@ pub fn enclosure(river: River, start: Square, limit: Int) -> List<Square>? {
   var found: List<Square> = [start]
   var searched = 0
   while searched < found.size {
+    decreases limit - searched
     invariant lies_in_every_enclosure(river, start, found) and found.all_distinct(it => it)
     invariant searched <= found.size
       and every i in 0..searched { has_no_gap(river, found, found[i]) }

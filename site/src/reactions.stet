@@ -166,6 +166,7 @@ fn carry_resting_birds(edit river: River, earlier: [Reaction]) -> List<Reaction>
 
   var reactions = List<Reaction>()
   loop {
+    decreases river.birds.size - reactions.size
     invariant tells_each_move(reactions, old river.places, river.places)
 
     reacted_before = reactions.size
@@ -189,5 +190,6 @@ fn carry_resting_birds(edit river: River, earlier: [Reaction]) -> List<Reaction>
     }
 
     if reactions.size == reacted_before { return reactions }
+    proof pigeonhole_in_range(reactions, reaction => reaction.bird, 0, river.birds.size)
   }
 }
