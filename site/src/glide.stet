@@ -79,6 +79,15 @@ pub fn toward_parents(river: River, from: Square, parents: [Square]) -> Square {
     }
   }
 
+  // Its ties go in the same order as an adult's.
+  claim any rank, chosen in candidates(from) {
+    chosen == result and every earlier in candidates(from)[..rank] {
+      if can_reach(river, from, earlier) {
+        steps_to_nearest(parents, earlier) > steps_to_nearest(parents, result)
+      }
+    }
+  }
+
   best_square(river, from, square => -steps_to_nearest(parents, square))
 }
 

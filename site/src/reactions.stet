@@ -2,7 +2,7 @@
 import ./glide
 import ./river { Boat, River }
 import ./square { Square }
-import ./stir { is_startled, is_stray, is_turn_of }
+import ./stir { after_tries, drifted, is_startled, is_stray, is_turn_of }
 
 // A boat that has just been rowed startles the adults within this many steps.
 pub const alarm_range = 2
@@ -152,11 +152,8 @@ fn call_cygnets(edit river: River) -> List<Reaction> {
 
 // A bird that drifts may make room for the one behind it, so this goes round until none can.
 fn carry_resting_birds(edit river: River, earlier: [Reaction]) -> List<Reaction> {
-  claim stir.the_rest_drift(
-    old river,
-    range_list(0, river.birds.size).map(bird => not has_reacted(earlier, bird)),
-    river,
-  )
+  spec is_resting = range_list(0, old river.birds.size).map(bird => not has_reacted(earlier, bird))
+  claim stir.the_rest_drift(old river, is_resting, river)
   claim tells_each_move(result, old river.places, river.places)
   claim every reaction in result {
     reaction.cause == :drifting
@@ -165,14 +162,20 @@ fn carry_resting_birds(edit river: River, earlier: [Reaction]) -> List<Reaction>
   }
 
   var reactions = List<Reaction>()
+  spec var rounds = 0
   loop {
     decreases river.birds.size - reactions.size
+    invariant 0 <= rounds <= reactions.size <= river.birds.size
+    invariant river.places == drifted(old river, is_resting, rounds)
     invariant tells_each_move(reactions, old river.places, river.places)
 
     reacted_before = reactions.size
+    spec began = river.places
     for bird in 0..river.birds.size {
       invariant tells_each_move(reactions, old river.places, river.places)
-      invariant reactions.size >= reacted_before
+      invariant river.places == after_tries(old river, is_resting, began, bird)
+      invariant reactions.size > reacted_before
+        or (reactions.size == reacted_before and river.places == began)
       invariant if reactions.size == reacted_before {
         every i in 0..bird {
           if river.chart.downstream_of(river.places[i]) is some(next) and river.is_free(next) {
@@ -189,7 +192,15 @@ fn carry_resting_birds(edit river: River, earlier: [Reaction]) -> List<Reaction>
       river.move_bird(bird, to)
     }
 
-    if reactions.size == reacted_before { return reactions }
+    if reactions.size == reacted_before {
+      prove every later in rounds..river.birds.size + 1 {
+        drifted(old river, is_resting, later) == began
+      }
+
+      return reactions
+    }
+
+    spec rounds += 1
     proof pigeonhole_in_range(reactions, reaction => reaction.bird, 0, river.birds.size)
   }
 }

@@ -2,6 +2,7 @@
 // is only for proofs, and reactions.stet is what moves them.
 import ./glide { open_water, toward_parents }
 import ./river { Boat, River }
+import ./square
 
 // Each bird belongs to just one of the three parts of a stroke, and stays put in the other two.
 // `rowed` is the boat that moved, in its new place.
@@ -42,13 +43,43 @@ pub spec fn cygnets_follow(before: River, after: River) -> Bool {
 
 // A resting bird goes one square downstream, unless there's no room there even at the end.
 pub spec fn the_rest_drift(before: River, is_resting: [Bool], after: River) -> Bool {
-  only_birds_moved(before, after) and every bird, from in before.places {
-    if is_resting.get(bird) == true and before.chart.downstream_of(from) is some(to) {
-      after.places[bird] == to or (after.places[bird] == from and not after.is_free(to))
-    } else {
-      after.places[bird] == from
+  only_birds_moved(before, after)
+    and after.places == drifted(before, is_resting, before.birds.size)
+    and every bird, from in before.places {
+      if is_resting.get(bird) == true and before.chart.downstream_of(from) is some(to) {
+        after.places[bird] == to or (after.places[bird] == from and not after.is_free(to))
+      } else {
+        after.places[bird] == from
+      }
     }
-  }
+}
+
+// Where two currents meet, it matters who goes first. The birds try in the order of their tags,
+// round after round, and this is where they are after so many rounds.
+pub spec fn drifted(river: River, is_resting: [Bool], rounds: Int) -> [square.Square] {
+  claim result.size == river.places.size
+
+  if rounds <= 0 { return river.places }
+  after_tries(river, is_resting, drifted(river, is_resting, rounds - 1), river.places.size)
+}
+
+// Where they are partway through a round that began at `places`.
+pub spec fn after_tries(
+  river: River,
+  is_resting: [Bool],
+  places: [square.Square],
+  tries: Int,
+) -> [square.Square] {
+  require tries <= places.size, places.size == river.places.size
+  claim result.size == places.size
+
+  if tries <= 0 { return places }
+  bird = tries - 1
+  now = after_tries(river, is_resting, places, bird)
+  to = river.chart.downstream_of(river.places[bird]) else return now
+  is_waiting = is_resting.get(bird) == true and now[bird] == river.places[bird]
+  has_room = river.chart.is_water(to) and not river.has_boat_at(to) and not now.has(to)
+  if is_waiting and has_room { now.with_item_at(bird, to) } else { now }
 }
 
 pub spec fn is_startled(river: River, rowed: Boat?, bird: Int) -> Bool {
