@@ -50,6 +50,8 @@ pub fn Game.allowed_strokes(self) -> List<Stroke> {
 }
 
 pub fn Game.after(self, stroke: Stroke) -> Game {
+  claim is_step(self, stroke, result)
+
   var next = self
   next.play(stroke)
   next
@@ -57,11 +59,46 @@ pub fn Game.after(self, stroke: Stroke) -> Game {
 
 // Just the one boat moves, by a stroke that's allowed, and the birds react to it in its new place.
 pub spec fn is_outcome(before: River, stroke: Stroke, after: River) -> Bool {
+  opaque
+
+  claim if result { after.chart == before.chart and after.birds == before.birds }
+
   :row(boat, to) = stroke else return birds_react(before, none, after)
-  before.can_row(boat, to) and any rowed: River {
-    rowed.boats == before.boats.with_item_at(boat, before.boats[boat].rowed_to(to))
-      and (rowed.chart, rowed.birds, rowed.places) == (before.chart, before.birds, before.places)
-      and birds_react(rowed, rowed.boats[boat], after)
+  any rowed: River {
+    is_rowed(before, boat, to, rowed) and birds_react(rowed, rowed.boats[boat], after)
+  }
+}
+
+pub spec fn is_rowed(before: River, boat: Int, to: Square, after: River) -> Bool {
+  before.can_row(boat, to)
+    and after.boats == before.boats.with_item_at(boat, before.boats[boat].rowed_to(to))
+    and (after.chart, after.birds, after.places) == (before.chart, before.birds, before.places)
+}
+
+// All that one stroke does to a game.
+pub spec fn is_step(before: Game, stroke: Stroke, after: Game) -> Bool {
+  opaque
+
+  claim if result {
+    before.allows(stroke)
+      and after.strokes == before.strokes + [stroke]
+      and after.river.chart == before.river.chart
+      and after.river.birds == before.river.birds
+  }
+
+  after.strokes == before.strokes + [stroke]
+    and is_outcome(before.river, stroke, after.river)
+    and every family: Family {
+      after.standing(family)
+        == standing_after(before.standing(family), is_shut_in(after.river, family))
+    }
+}
+
+spec fn standing_after(before: Standing, is_enclosed: Bool) -> Standing {
+  match (before, is_enclosed) {
+    (:counted, _) | (:penned, true) => :counted
+    (:loose, true) => :penned
+    else => :loose
   }
 }
 
@@ -86,27 +123,39 @@ pub fn Game.play(edit self, stroke: Stroke) -> ignorable List<Reaction> {
       == ((old @counted).has(i) or ((old @penned).has(bird.family) and @penned.has(bird.family)))
   }
 
+  claim is_step(old self, stroke, self)
+
   reactions = move_everything(edit @river, stroke)
   penned = Family.all.filter(family => family_pen(@river, family) is not none)
   held = penned.filter(family => @penned.has(family))
   count_families(held, @river.birds, edit @counted)
   @penned = penned
   @strokes.push(stroke)
+  prove every family: Family {
+    @standing(family) == standing_after((old self).standing(family), @penned.has(family))
+  }
+
   reactions
 }
 
 fn move_everything(edit river: River, stroke: Stroke) -> List<Reaction> {
-  claim river.birds == old river.birds and is_outcome(old river, stroke, river)
+  proved require if stroke is :row(boat, to) { river.can_row(boat, to) }
+  claim is_outcome(old river, stroke, river)
   claim tells_each_move(result, old river.places, river.places)
 
   :row(boat, to) = stroke else return react(edit river, none)
-  if not river.can_row(boat, to) { panic("that stroke isn't allowed") }
   river.row(boat, to)
   rowed = copy river.boats[boat]
   react(edit river, rowed)
 }
 
 fn count_families(families: [Family], birds: [Bird], edit counted: List<Int>) {
+  claim if (old counted).all_distinct(it => it) { counted.all_distinct(it => it) }
+  claim every i: Int {
+    counted.has(i)
+      == ((old counted).has(i) or (birds.get(i) is some(bird) and families.has(bird.family)))
+  }
+
   for i, bird in birds {
     invariant every j in 0..birds.size {
       counted.has(j) == ((old counted).has(j) or (j < i and families.has(birds[j].family)))

@@ -52,6 +52,8 @@ pub fn steps_to_nearest(parents: [Square], square: Square) -> Int {
 
 // Where a startled adult goes.
 pub fn open_water(river: River, from: Square) -> Square {
+  proved require river.chart.is_water(from)
+  claim never panics
   claim can_reach(river, from, result)
   claim every other: Square {
     if can_reach(river, from, other) { clearance(river, other) <= clearance(river, result) }
@@ -72,6 +74,8 @@ pub fn open_water(river: River, from: Square) -> Square {
 
 // Where a cygnet goes to catch up.
 pub fn toward_parents(river: River, from: Square, parents: [Square]) -> Square {
+  proved require river.chart.is_water(from) and not parents.is_empty()
+  claim never panics
   claim can_reach(river, from, result)
   claim every other: Square {
     if can_reach(river, from, other) {

@@ -32,7 +32,7 @@ pub spec fn is_shut_in(river: River, family: Family) -> Bool {
     and any pen: List<Square> { is_pen_for(river, family, pen) }
 }
 
-spec fn is_pen_for(river: River, family: Family, pen: [Square]) -> Bool {
+pub spec fn is_pen_for(river: River, family: Family, pen: [Square]) -> Bool {
   is_enclosed(river, pen) and pen.size <= 8 and every i, bird in river.birds {
     if bird.family == family { pen.has(river.places[i]) }
   }

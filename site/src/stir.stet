@@ -4,40 +4,61 @@ import ./glide { open_water, toward_parents }
 import ./river { Boat, River }
 import ./square
 
-// Each bird belongs to just one of the three parts of a stroke, and stays put in the other two.
+// Each bird belongs to just one of the three stages of a stroke, and stays put in the other two.
 // `rowed` is the boat that moved, in its new place.
 pub spec fn birds_react(before: River, rowed: Boat?, after: River) -> Bool {
+  opaque
+
+  claim if result { only_birds_moved(before, after) }
+
   any fled: River {
-    any followed: River {
-      adults_flee(before, rowed, fled)
-        and cygnets_follow(fled, followed)
-        and the_rest_drift(followed, resting(before, rowed, fled), after)
-    }
+    any followed: River { go_by_stages(before, rowed, fled, followed, after) }
   }
+}
+
+pub spec fn go_by_stages(
+  before: River,
+  rowed: Boat?,
+  fled: River,
+  followed: River,
+  after: River,
+) -> Bool {
+  opaque
+
+  adults_flee(before, rowed, fled)
+    and cygnets_follow(fled, followed)
+    and the_rest_drift(followed, resting(before, rowed, fled), after)
 }
 
 pub spec fn adults_flee(before: River, rowed: Boat?, after: River) -> Bool {
   only_birds_moved(before, after) and every bird, from in before.places {
     if is_startled(before, rowed, bird) {
-      any seen: River {
-        is_turn_of(bird, seen, before, after) and after.places[bird] == open_water(seen, from)
-      }
+      flees(bird, before, after)
     } else {
       after.places[bird] == from
     }
   }
 }
 
+pub spec fn flees(bird: Int, before: River, after: River) -> Bool {
+  any seen: River {
+    0 <= bird < seen.birds.size
+      and is_turn_of(bird, seen, before, after)
+      and after.places[bird] == open_water(seen, before.places[bird])
+  }
+}
+
 pub spec fn cygnets_follow(before: River, after: River) -> Bool {
   only_birds_moved(before, after) and every bird, from in before.places {
-    if is_stray(before, bird) {
-      any seen: River {
-        is_turn_of(bird, seen, before, after)
-          and after.places[bird] == toward_parents(seen, from, seen.parents_of(bird))
-      }
-    } else {
-      after.places[bird] == from
-    }
+    if is_stray(before, bird) { follows(bird, before, after) } else { after.places[bird] == from }
+  }
+}
+
+pub spec fn follows(bird: Int, before: River, after: River) -> Bool {
+  any seen: River {
+    0 <= bird < seen.birds.size
+      and is_turn_of(bird, seen, before, after)
+      and after.places[bird] == toward_parents(seen, before.places[bird], seen.parents_of(bird))
   }
 }
 
