@@ -41,9 +41,15 @@ pub fn Game.allows(self, stroke: Stroke) -> Bool {
 }
 
 pub fn Game.allowed_strokes(self) -> List<Stroke> {
+  claim every stroke: Stroke { result.has(stroke) == @allows(stroke) }
+
   var strokes: List<Stroke> = [:hold]
   for boat in 0..@river.boats.size {
-    for to in @river.targets(boat) { strokes.push(:row(boat, to)) }
+    invariant every stroke: Stroke {
+      strokes.has(stroke) == (@allows(stroke) and not (stroke is :row(later, _) and later >= boat))
+    }
+
+    strokes += @river.targets(boat).map(to => Stroke.row(boat, to))
   }
 
   strokes
@@ -92,6 +98,24 @@ pub spec fn is_step(before: Game, stroke: Stroke, after: Game) -> Bool {
       after.standing(family)
         == standing_after(before.standing(family), is_shut_in(after.river, family))
     }
+}
+
+// Whether `end` comes of playing on from `start`, by strokes that are allowed.
+pub spec fn leads_to(start: Game, end: Game) -> Bool {
+  decreases end.strokes.size
+  claim if result {
+    is_same_reach(start, end) and end.strokes.starts_with(start.strokes)
+  }
+
+  end == start or any before: Game {
+    before.strokes.size < end.strokes.size
+      and leads_to(start, before)
+      and is_step(before, end.strokes[before.strokes.size], end)
+  }
+}
+
+pub spec fn is_same_reach(a: Game, b: Game) -> Bool {
+  a.river.chart == b.river.chart and a.river.birds == b.river.birds
 }
 
 spec fn standing_after(before: Standing, is_enclosed: Bool) -> Standing {
