@@ -36,6 +36,31 @@ test "the ledger keeps the best attempt, and the page its place, after a reload"
     == ["2 adults and 1 cygnet, counted in 5 strokes against a par of 4: 1 over par."]
 }
 
+test "nothing is entered for a finish that's only forecast, or a reach that's left half counted" {
+  tab = open_tab("/")
+  row(tab, route("1:e4 1:f4 1:g4"))
+  tab.hover("Hold water")
+  tab.click("Reach 8, Henley")
+  row(tab, route("2:g5 hold"))
+  expect figures(tab)[2] == "3 of 6"
+  tab.click("Reach 2, Shepperton")
+  tab.click("Ledger")
+  expect tab.is_visible("0 of 12 reaches counted")
+}
+
+test "strokes that were taken back aren't entered, and a second finish adds no birds" {
+  tab = open_tab("/")
+  row(tab, route("hold hold hold"))
+  tab.click("Undo")
+  row(tab, route("1:e4 1:f4 1:g4 hold"))
+  tab.click("Undo")
+  tab.click("Hold water")
+  tab.click("Undo")
+  tab.click("Ledger")
+  expect tab.texts(css(".total"))
+    == ["2 adults and 1 cygnet, counted in 6 strokes against a par of 4: 2 over par."]
+}
+
 test "the whole voyage ends at the final ledger" {
   set_time_limit(300s)
   tab = open_tab("/")

@@ -1,5 +1,6 @@
 // The year's record: the fewest strokes that each reach has been counted in.
 import json { Json }
+import ./attempt { Attempt }
 import ./commentary { against_par }
 import ./reaches { Reach, reaches }
 
@@ -10,7 +11,27 @@ pub fn Ledger.new() -> Ledger { Ledger {} }
 
 pub fn Ledger.strokes_at(self, reach: Str) -> u32? { @best.get(reach) }
 
-pub fn Ledger.record(edit self, reach: Str, strokes: u32) {
+// This is the only way for other files to write in a ledger.
+pub fn Ledger.enter(edit self, attempt: Attempt) {
+  spec game = attempt.scene.game
+  spec name = attempt.reach.name
+  claim if every bird in 0..game.river.birds.size { game.counted.has(bird) } {
+    @strokes_at(name) is some(best)
+      and best == min(game.strokes.size, old @strokes_at(name) else game.strokes.size)
+  } else {
+    identical(self, old self)
+  }
+
+  claim every other: Text {
+    other == name or @strokes_at(other) == old @strokes_at(other)
+  }
+
+  if attempt.scene.game.is_finished() {
+    @record(attempt.reach.name, u32(attempt.scene.game.strokes.size))
+  }
+}
+
+fn Ledger.record(edit self, reach: Str, strokes: u32) {
   claim @strokes_at(reach) == min(strokes, old @strokes_at(reach) else strokes)
   claim every other: Text {
     other == reach or @strokes_at(other) == old @strokes_at(other)
@@ -22,7 +43,11 @@ pub fn Ledger.record(edit self, reach: Str, strokes: u32) {
 // The totals go by reach, so rowing one again doesn't count its birds again.
 fn Ledger.finished(self) -> List<Reach> { reaches.filter(reach => @best.has(reach.name)) }
 
-pub fn Ledger.is_complete(self) -> Bool { @finished().size == reaches.size }
+pub fn Ledger.is_complete(self) -> Bool {
+  claim result == every reach in reaches { @best.has(reach.name) }
+
+  @finished().size == reaches.size
+}
 
 // The next reach upriver that isn't counted, or else the first one that was skipped.
 pub fn Ledger.next_after(self, index: Int) -> Int? {
@@ -33,12 +58,18 @@ pub fn Ledger.next_after(self, index: Int) -> Int? {
 pub data Totals { reaches: Int, adults: Int, cygnets: Int, strokes: Int, par: Int }
 
 pub fn Ledger.totals(self) -> Totals {
+  claim result.reaches == reaches.count(it => @best.has(it.name))
+  claim result.adults == reaches.sum(it => if @best.has(it.name) { it.adults() } else { 0 })
+  claim result.cygnets == reaches.sum(it => if @best.has(it.name) { it.cygnets() } else { 0 })
+  claim result.par == reaches.sum(it => if @best.has(it.name) { it.par() } else { 0 })
+  claim result.strokes == reaches.sum(it => Int(@best.get(it.name) else 0))
+
   finished = @finished()
   Totals {
     reaches: finished.size,
     adults: finished.sum(reach => reach.adults()),
     cygnets: finished.sum(reach => reach.cygnets()),
-    strokes: finished.filter_map(reach => @strokes_at(reach.name)).sum(strokes => Int(strokes)),
+    strokes: finished.sum(reach => Int(@strokes_at(reach.name) else 0)),
     par: finished.sum(reach => reach.par()),
   }
 }

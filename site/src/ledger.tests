@@ -1,3 +1,5 @@
+import ./layout { route }
+
 test "the totals take each finished reach once, at its best" {
   var ledger = Ledger()
   for strokes in [9, 6, 7] { ledger.record("Sunbury", u32(strokes)) }
@@ -14,4 +16,17 @@ test "the boats go on upriver, and then back for what they skipped" {
 
   expect [0, 4, 11].map(i => ledger.next_after(i)) == [2, 7, 2]
   expect not ledger.is_complete()
+}
+
+test "an attempt is entered under its own reach, and only once it's finished" {
+  var ledger = Ledger()
+  var attempt = Attempt(reaches[1])
+  for stroke in route("1:d4 1:e4 2:f4 2:g4 hold") {
+    ledger.enter(attempt)
+    expect ledger == Ledger()
+    attempt.play(stroke)
+  }
+
+  ledger.enter(attempt)
+  expect ledger.best.keys() == ["Shepperton"] and ledger.strokes_at("Shepperton") == 5
 }

@@ -1,40 +1,42 @@
 // The state of play, and all that the player can do to it.
 import storage
 import extra/undo
+import ./attempt { Attempt }
 import ./game { Stroke }
 import ./hints { Hint, hint_for }
 import ./ledger { Ledger }
 import ./reaches { reaches }
-import ./scene { Scene }
 
 live saved_ledger = storage.slot("ledger", Ledger())
 
 // This is only read as the page opens, so that another tab can't change the reach under the player.
 live last_visited = storage.slot("reach", "")
 
-pub var reach_index: Int = reaches.find_where(it => it.name == @last_visited.value) else 0
-pub var scene = Scene(reaches[@reach_index].start())
+var attempt = Attempt(reaches.first_where(it => it.name == @last_visited.value) else reaches[0])
 pub var chosen_boat = 0
 
 // The stroke that the player is thinking about.
 pub var aim: Stroke? = none
 pub var hint: Hint? = none
-var history = undo.History<Scene>.new()
+var history = undo.History<Attempt>.new()
 
 pub live ledger = @saved_ledger.value
-pub live reach = reaches[@reach_index]
+pub live reach = @attempt.reach
+pub live reach_index: Int = reaches.find(@reach) else panic("no such reach")
+pub live scene = @attempt.scene
 pub live game = @scene.game
 pub live outcome = @aim.map(stroke => @scene.after(stroke))
 pub live can_undo = @history.can_undo()
 
 pub fn visit(index: Int) {
   forget_plans()
-  @reach_index = index
-  @scene = Scene(reaches[index].start())
+  @attempt = Attempt(reaches[index])
   @chosen_boat = 0
   @history.clear()
-  @last_visited.set(reaches[index].name)
+  remember_reach()
 }
+
+fn remember_reach() { @last_visited.set(@reach.name) }
 
 pub fn choose_boat(boat: Int) {
   if boat >= @game.river.boats.size { return }
@@ -56,23 +58,25 @@ pub fn look_away(stroke: Stroke) {
 pub fn take_stroke(stroke: Stroke) {
   if not can_take(stroke) { return }
   forget_plans()
-  @history.change(edit @scene, it => it = it.after(stroke))
-  if @game.is_finished() { enter_in_ledger(copy @reach.name, u32(@game.strokes.size)) }
+  @history.change(edit @attempt, it => it.play(stroke))
+  if @game.is_finished() { enter_in_ledger(copy @attempt) }
 }
 
-fn enter_in_ledger(name: Str, strokes: u32) { @saved_ledger.change(it => it.record(name, strokes)) }
+fn enter_in_ledger(finished: Attempt) {
+  claim Ledger.enter(_, finished) called
+
+  @saved_ledger.change(it => it.enter(finished))
+}
 
 pub fn take_back() {
   forget_plans()
-  @history.undo(edit @scene)
+  @history.undo(edit @attempt)
 }
 
 // This is a step like any other, so Undo brings the attempt back.
 pub fn rewind_to(keep: Int) {
   forget_plans()
-  var earlier = Scene(@reach.start())
-  for stroke in @game.strokes[..keep] { earlier = earlier.after(stroke) }
-  @history.change(edit @scene, it => it = copy earlier)
+  @history.change(edit @attempt, it => it.rewind_to(keep))
 }
 
 pub fn restart() { rewind_to(0) }

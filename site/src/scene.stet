@@ -2,8 +2,8 @@
 import ./commentary
 import ./river { Boat }
 import ./pens { family_pen }
-import ./game { Game, Stroke }
-import ./reactions { Reaction }
+import ./game { Game, Stroke, is_step }
+import ./reactions { Reaction, tells_each_move }
 import ./square { Square }
 
 pub type Scene {
@@ -25,6 +25,9 @@ pub fn Scene.new(game: Game) -> Scene {
 }
 
 pub fn Scene.after(self, stroke: Stroke) -> Scene {
+  claim is_step(@game, stroke, result.game)
+  claim tells_each_move(result.reactions, @game.river.places, result.game.river.places)
+
   var next = copy self
   next.reactions = next.game.play(stroke)
   next.news = commentary.describe(@game, next.game)
