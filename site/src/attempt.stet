@@ -30,3 +30,17 @@ pub fn Attempt.rewind_to(edit self, keep: Int) {
   for stroke in @scene.game.strokes[..keep] { earlier.play(stroke) }
   self = earlier
 }
+
+// The ledger credits a reach with its adults and its cygnets, and those are the birds that were
+// counted there.
+pub proof fn counts_the_reachs_birds(attempt: Attempt) {
+  require attempt.scene.game.is_finished()
+  claim if attempt.reach.adults() returns adults and attempt.reach.cygnets() returns cygnets {
+    adults + cygnets == attempt.scene.game.counted.size
+      and adults == attempt.scene.game.river.birds.count(bird => bird.is_adult)
+  }
+
+  game = attempt.scene.game
+  pigeonhole_in_range(game.counted, bird => bird, 0, game.river.birds.size)
+  pigeonhole(range_list(0, game.river.birds.size), bird => bird, game.counted)
+}

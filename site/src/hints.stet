@@ -1,5 +1,5 @@
 // The Swan Marker's advice.
-import ./game { Game, Stroke }
+import ./game { Game, Stroke, leads_to }
 import ./solver { shortest_finish }
 
 // `keep` is how many of the player's strokes were on the route.
@@ -9,6 +9,19 @@ pub type Hint = try_next(Stroke) | go_back(keep: Int)
 const lookahead = 4
 
 pub fn hint_for(game: Game, route: [Stroke]) -> Hint? {
+  claim (result is none) == game.is_finished()
+
+  // The player is only sent back if no finish is near, and no farther than where they left the
+  // route.
+  claim if result is some(:go_back(keep)) {
+    0 <= keep < game.strokes.size
+      and route.starts_with(game.strokes[..keep])
+      and route.get(keep) != game.strokes[keep]
+      and every end: Game {
+        if leads_to(game, end) and end.is_finished() { end.strokes.size > game.strokes.size + 4 }
+      }
+  }
+
   if game.is_finished() { return none }
   shared = shared_opening(game.strokes, route)
   if shared == game.strokes.size { return :try_next(route[shared]) }

@@ -22,6 +22,11 @@ pub fn Reach.adults(self) -> Int { @start().river.birds.count(bird => bird.is_ad
 
 pub fn Reach.cygnets(self) -> Int { @start().river.birds.count(bird => not bird.is_adult) }
 
+// The ledger goes by name, so two reaches with one name would have their birds counted together.
+const are_names_distinct = Set.of(reaches.map(reach => reach.name)).size == reaches.size
+
+pub proof fn each_reach_has_its_own_name() { claim are_names_distinct }
+
 pub const reaches: List<Reach> = [
   Reach {
     name: "Sunbury",
