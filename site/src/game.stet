@@ -181,10 +181,6 @@ fn count_families(families: [Family], birds: [Bird], edit counted: List<Int>) {
   }
 
   for i, bird in birds {
-    invariant every j in 0..birds.size {
-      counted.has(j) == ((old counted).has(j) or (j < i and families.has(birds[j].family)))
-    }
-
     if families.has(bird.family) and not counted.has(i) { counted.push(i) }
   }
 }

@@ -2,7 +2,7 @@
 // search relies on that when it skips a position that it has seen.
 import ./game { Game, Stroke, is_outcome, is_rowed, is_step }
 import ./glide { can_reach, clearance, open_water, steps_to_nearest, toward_parents }
-import ./pens { is_pen_for, is_shut_in }
+import ./pens { is_shut_in }
 import ./river { Boat, Family, River }
 import ./square { Square }
 import ./stir {
@@ -26,6 +26,7 @@ pub spec fn lie_alike(a: Boat, b: Boat) -> Bool {
   a == b or (a.bow == b.stern and a.stern == b.bow)
 }
 
+// The lemmas go from one bird's choice up to a whole stroke, which is `steps_alike` at the end.
 proof fn walls_alike(a: River, b: River) {
   require look_alike(a, b)
   claim every square: Square { a.has_boat_at(square) == b.has_boat_at(square) }
@@ -35,7 +36,6 @@ proof fn open_water_alike(a: River, b: River, from: Square) {
   require look_alike(a, b), a.chart.is_water(from)
   claim open_water(a, from) == open_water(b, from)
 
-  walls_alike(a, b)
   prove every to: Square { can_reach(a, from, to) == can_reach(b, from, to) }
   prove every to: Square { clearance(a, to) == clearance(b, to) }
 }
@@ -45,13 +45,8 @@ proof fn toward_parents_alike(a: River, b: River, bird: Int) {
   claim toward_parents(a, a.places[bird], a.parents_of(bird))
     == toward_parents(b, a.places[bird], b.parents_of(bird))
 
-  walls_alike(a, b)
   prove every to: Square {
     can_reach(a, a.places[bird], to) == can_reach(b, a.places[bird], to)
-  }
-
-  prove every to: Square {
-    steps_to_nearest(a.parents_of(bird), to) == steps_to_nearest(b.parents_of(bird), to)
   }
 }
 
@@ -123,7 +118,6 @@ proof fn tries_alike(a: River, b: River, is_resting: [Bool], places: [Square], t
   require look_alike(a, b), tries <= places.size, places.size == a.places.size
   claim after_tries(a, is_resting, places, tries) == after_tries(b, is_resting, places, tries)
 
-  walls_alike(a, b)
   if tries > 0 { tries_alike(a, b, is_resting, places, tries - 1) }
 }
 
@@ -162,8 +156,6 @@ proof fn reactions_alike(
 
   claim look_alike(next_a, next_b)
 
-  unfold birds_react(a, boat_a, next_a)
-  unfold birds_react(b, boat_b, next_b)
   prove every fled_a: River {
     every followed_a: River {
       every fled_b: River {
@@ -186,10 +178,7 @@ proof fn outcomes_alike(a: River, b: River, stroke: Stroke, next_a: River, next_
   require look_alike(a, b), is_outcome(a, stroke, next_a), is_outcome(b, stroke, next_b)
   claim look_alike(next_a, next_b)
 
-  unfold is_outcome(a, stroke, next_a)
-  unfold is_outcome(b, stroke, next_b)
   if stroke is :row(boat, to) {
-    prove lie_alike(a.boats[boat].rowed_to(to), b.boats[boat].rowed_to(to))
     prove every rowed_a: River {
       every rowed_b: River {
         if is_rowed(a, boat, to, rowed_a)
@@ -212,15 +201,12 @@ proof fn pens_alike(a: River, b: River, family: Family) {
   claim is_shut_in(a, family) == is_shut_in(b, family)
 
   walls_alike(a, b)
-  prove every pen: List<Square> { is_pen_for(a, family, pen) == is_pen_for(b, family, pen) }
 }
 
 pub proof fn steps_alike(a: Game, b: Game, stroke: Stroke, next_a: Game, next_b: Game) {
   require are_alike(a, b), is_step(a, stroke, next_a), is_step(b, stroke, next_b)
   claim are_alike(next_a, next_b)
 
-  unfold is_step(a, stroke, next_a)
-  unfold is_step(b, stroke, next_b)
   outcomes_alike(a.river, b.river, stroke, next_a.river, next_b.river)
   prove every family: Family {
     is_shut_in(next_a.river, family) == is_shut_in(next_b.river, family)

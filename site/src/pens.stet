@@ -32,7 +32,7 @@ pub spec fn is_shut_in(river: River, family: Family) -> Bool {
     and any pen: List<Square> { is_pen_for(river, family, pen) }
 }
 
-pub spec fn is_pen_for(river: River, family: Family, pen: [Square]) -> Bool {
+spec fn is_pen_for(river: River, family: Family, pen: [Square]) -> Bool {
   is_enclosed(river, pen) and pen.size <= 8 and every i, bird in river.birds {
     if bird.family == family { pen.has(river.places[i]) }
   }
@@ -100,7 +100,6 @@ proof fn needs_room(river: River, start: Square, found: [Square], here: Square, 
       water.has(next) and water.size > found.size
     }
   } by {
-    prove water.has(next)
     pigeonhole(found + [next], it => it, water)
   }
 }

@@ -81,6 +81,7 @@ fn startle_adults(edit river: River, rowed: Boat?) -> List<Reaction> {
   var reactions = List<Reaction>()
   boat = rowed else return reactions
   for bird in 0..river.birds.size {
+    // The river as it is now is the one that this bird sees.
     invariant is_turn_of(bird, river, old river, river)
     invariant tells_each_move(reactions, old river.places, river.places)
     invariant every i: Int {
@@ -122,6 +123,7 @@ fn call_cygnets(edit river: River) -> List<Reaction> {
 
   var reactions = List<Reaction>()
   for bird in 0..river.birds.size {
+    // The river as it is now is the one that this bird sees.
     invariant is_turn_of(bird, river, old river, river)
     invariant tells_each_move(reactions, old river.places, river.places)
     invariant every i: Int {

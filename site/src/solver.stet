@@ -34,6 +34,7 @@ pub fn shortest_finish(start: Game, limit: Int) -> List<Stroke>? {
   // How many strokes the frontier is from the start, and from the nearest finish.
   spec var taken = 0, needed = fewest(start, limit + 1)
   for strokes_left in reverse 0..limit {
+    // Each round goes one stroke farther along a shortest way.
     invariant taken == limit - strokes_left and taken + needed == fewest(start, limit + 1)
     invariant is_frontier(frontier, start, taken, needed) and all_need(seen, start, needed)
     invariant keeps_a_best(frontier, needed, strokes_left)

@@ -2,7 +2,7 @@
 // is only for proofs, and reactions.stet is what moves them.
 import ./glide { open_water, toward_parents }
 import ./river { Boat, River }
-import ./square
+import ./square { Square }
 
 // Each bird belongs to just one of the three stages of a stroke, and stays put in the other two.
 // `rowed` is the boat that moved, in its new place.
@@ -77,7 +77,7 @@ pub spec fn the_rest_drift(before: River, is_resting: [Bool], after: River) -> B
 
 // Where two currents meet, it matters who goes first. The birds try in the order of their tags,
 // round after round, and this is where they are after so many rounds.
-pub spec fn drifted(river: River, is_resting: [Bool], rounds: Int) -> [square.Square] {
+pub spec fn drifted(river: River, is_resting: [Bool], rounds: Int) -> [Square] {
   claim result.size == river.places.size
 
   if rounds <= 0 { return river.places }
@@ -88,9 +88,9 @@ pub spec fn drifted(river: River, is_resting: [Bool], rounds: Int) -> [square.Sq
 pub spec fn after_tries(
   river: River,
   is_resting: [Bool],
-  places: [square.Square],
+  places: [Square],
   tries: Int,
-) -> [square.Square] {
+) -> [Square] {
   require tries <= places.size, places.size == river.places.size
   claim result.size == places.size
 

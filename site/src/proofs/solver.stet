@@ -141,24 +141,16 @@ proof fn a_best_is_unseen(seen: Set<List<Int>>, start: Game, game: Game, needed:
       }
     }
   } by {
-    described_alike(numbers, game, other)
+    // Games that share a fingerprint differ in nothing that matters.
+    prove are_alike(game, other)
     finishes_alike(game, other, needed - 1)
   }
-}
-
-proof fn described_alike(numbers: [Int], a: Game, b: Game) {
-  require describes(numbers, a), describes(numbers, b), is_same_reach(a, b)
-  claim are_alike(a, b)
-
-  unfold describes(numbers, a)
-  unfold describes(numbers, b)
 }
 
 proof fn finishes_alike(a: Game, b: Game, strokes: Int) {
   require are_alike(a, b), can_finish(a, strokes)
   claim can_finish(b, strokes)
 
-  prove a.is_finished() == b.is_finished()
   prove every stroke: Stroke {
     every next: Game {
       if may_step(a, stroke, next) { may_step(b, stroke, next) }
@@ -189,7 +181,6 @@ proof fn finishes_by_way_of(start: Game, game: Game, strokes: Int) {
       can_finish(start, game.strokes.size - start.strokes.size + strokes)
     }
   } by {
-    prove may_step(before, game.strokes[before.strokes.size], game)
     finishes_by_way_of(start, before, strokes + 1)
   }
 }
