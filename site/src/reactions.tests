@@ -57,3 +57,19 @@ test "a startled adult that stays put holds its place against the current" {
   expect after(bays, "j3-i3 h5-h4", "A:j5") == "j5"
   expect after(bays, "a3-b3 h5-h4", "A:j5") == "i5"
 }
+
+const confluence = """
+  ##v#######
+  <<<<<<<<<<
+  ##########
+  ##########
+  ##########
+  ##########
+  """
+
+test "where two currents meet, birds try by tag, and one that's blocked waits for the next round" {
+  expect after(confluence, "", each("A:c1 B:d2", "B:d2 A:c1")) == "c2 d2"
+  expect after(confluence, "", "A:d2 B:c1") == "c2 c1"
+  expect after(confluence, "", "A:c1 B:d2 C:c2") == "c2 d2 b2"
+  expect after(confluence, "", "A:c1 B:c2 C:d2") == "c1 b2 c2"
+}
