@@ -1,5 +1,5 @@
 // A game together with the reach that it's played on, so that the two can't be mixed up.
-import ./game { Game, Stroke, leads_to }
+import ./game { Stroke, leads_to }
 import ./reaches { Reach }
 import ./scene { Scene }
 
