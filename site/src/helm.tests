@@ -1,5 +1,8 @@
+import random
 import test_tabs { BrowserTab, css, open_blank_tab, open_tab }
-import ./helpers { figures }
+import ./helpers { expect_shows, figures }
+import ./reaches { reaches }
+import ./shapes { center_x, center_y }
 
 with test_tabs
 
@@ -54,4 +57,45 @@ test "a short pull is one stroke" {
   tab.finger_move("Boat 1", 34, -2)
   tab.finger_up()
   expect figures(tab)[0] == "1" and tab.attribute("Boat 1", "aria-description") == "From d4 to d3"
+}
+
+// The point of a square that's nearest to another's middle, but `inset` percent from its edges.
+fn spot(tab: BrowserTab, square: Square, toward: Square, inset: Int) -> (F64, F64) {
+  scale = tab.bounding_box(css(".helm")).width / 1000.0
+  x = center_x(toward).clamp(square.x * 100 + inset, square.x * 100 + 100 - inset)
+  y = center_y(toward).clamp(square.y * 100 + inset, square.y * 100 + 100 - inset)
+  (F64(x) * scale, F64(y) * scale)
+}
+
+fn pull(tab: BrowserTab, from: Square, to: Square, inset: Int) {
+  (start, end) = (spot(tab, from, to, inset), spot(tab, to, from, inset))
+  tab.finger_down(css(".helm"), start.0, start.1)
+  tab.finger_move(css(".helm"), end.0, end.1)
+  tab.finger_up()
+}
+
+// Touch needs Chromium, where a few long runs try more in the time than many short ones.
+test "whatever else is tapped, a boat goes just where it's pulled" {
+  set_time_limit(180s)
+  var rng = random.new(each(1, 2, 3))
+  tab = open_phone()
+  tab.tap("Reach 2, Shepperton")
+  var game = reaches[1].start()
+  for _ in 0..40 {
+    if game.is_finished() { break }
+    index = rng.below(2)
+    match rng.below(4) {
+      0 => tab.tap("Hint")
+      1 | 2 => tab.tap("Boat {index + 1}")
+      else => {
+        targets = game.river.targets(index)
+        to = targets[rng.below(targets.size)]
+        ends = [game.river.boats[index].bow, game.river.boats[index].stern]
+        pull(tab, ends[rng.below(2)], to, [8, 50][rng.below(2)])
+        game.play(:row(index, to))
+      }
+    }
+
+    expect_shows(tab, game)
+  }
 }

@@ -42,3 +42,19 @@ pub fn row(tab: BrowserTab, strokes: [Stroke]) {
 pub fn figures(tab: BrowserTab) -> List<Text> { tab.texts(css(".figures dd")) }
 
 pub fn status(tab: BrowserTab) -> Text { tab.texts(css(".controls [role=status]")).join("") }
+
+// The page has this game's strokes and count, and each boat and bird is in its place.
+pub fn expect_shows(tab: BrowserTab, game: Game) {
+  expect figures(tab)[0] == "{game.strokes.size}"
+  expect figures(tab)[2] == "{game.counted.size} of {game.river.birds.size}"
+  for i, bird in game.river.birds {
+    expect tab.count(css("[aria-label='{bird.title()} at {game.river.places[i].name()}']")) == 1
+  }
+
+  // A finished reach has no buttons on its boats.
+  if game.is_finished() { return }
+  for i, boat in game.river.boats {
+    expect tab.attribute("Boat {i + 1}", "aria-description")
+      == "From {boat.stern.name()} to {boat.bow.name()}"
+  }
+}
