@@ -22,6 +22,7 @@ pub view Helm() {
 
 view BoatButton(index: Int, boat: Boat) {
   var is_dragging = false
+  var pull: Stroke? = none
   live corner = Square { x: min(boat.bow.x, boat.stern.x), y: min(boat.bow.y, boat.stern.y) }
   live wide = if boat.bow.y == boat.stern.y { 2 } else { 1 }
   live tall = 3 - @wide
@@ -36,13 +37,17 @@ view BoatButton(index: Int, boat: Boat) {
     if not @is_dragging { return }
     right = (event.x / event.width * F64(@wide)).floor().to_int_clamped(-1, @wide)
     down = (event.y / event.height * F64(@tall)).floor().to_int_clamped(-1, @tall)
-    play.aim_at(:row(index, @corner.shifted(right, down)))
+    stroke = Stroke.row(index, @corner.shifted(right, down))
+    @pull = stroke
+    play.aim_at(stroke)
   }
 
+  // A hint, a key or another finger may have aimed since the boat was grabbed.
   fn let_go(is_canceled: Bool = false) {
     if not @is_dragging { return }
     @is_dragging = false
-    stroke = play.aim else return
+    stroke = @pull.take() else return
+    if play.aim != stroke { return }
     if is_canceled { play.look_away(stroke) } else { play.take_stroke(stroke) }
   }
 
@@ -65,16 +70,22 @@ view BoatButton(index: Int, boat: Boat) {
 
 pub fn target_id(square: Square) -> HtmlName { "target-{square.x}-{square.y}" }
 
+// A finger can't hover, so its first tap only aims.
+type Press = aims | rows
+
 view Target(index: Int, boat: Boat, to: Square) {
-  // A finger can't hover, so its first tap only aims.
-  var is_first_tap = false
+  var press: Press? = none
   live stroke = Stroke.row(index, to)
   live is_hinted = play.hint == :try_next(@stroke)
   live heading = Direction.all.first_where(it => boat.covers(it.turned(2).from(to)))
 
-  fn press() {
-    if @is_first_tap { play.aim_at(@stroke) } else { play.take_stroke(@stroke) }
-    @is_first_tap = false
+  fn click(event: PointerEvent) {
+    match @press.take() {
+      some(:aims) => play.aim_at(@stroke)
+      // A short pull ends in a tap, on the arrow that has just appeared under the finger.
+      none if event.touch => {}
+      else => play.take_stroke(@stroke)
+    }
   }
 
   <button
@@ -86,12 +97,12 @@ view Target(index: Int, boat: Boat, to: Square) {
     autofocus={@is_hinted}
     class.hinted={@is_hinted}
     class.aimed={play.aim == @stroke}
-    on.pointerdown={@is_first_tap = event.touch and play.aim != @stroke}
+    on.pointerdown={@press = if event.touch and play.aim != @stroke { :aims } else { :rows }}
     on.pointerenter={if not event.touch { play.aim_at(@stroke) }}
     on.pointerleave={if not event.touch { play.look_away(@stroke) }}
     on.focus={play.aim_at(@stroke)}
     on.blur={play.look_away(@stroke)}
-    on.click={press()}
+    on.click={click(event)}
     on.keydown.enter.prevent={play.take_stroke(play.aim else @stroke)}
   >
     if @heading is some(heading) {
