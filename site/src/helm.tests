@@ -99,3 +99,11 @@ test "whatever else is tapped, a boat goes just where it's pulled" {
     expect_shows(tab, game)
   }
 }
+
+test "a long pull that strays a little off its row still rows" {
+  tab = open_phone()
+  tab.finger_down("Boat 1", 45, 15)
+  tab.finger_move("Boat 1", 150, each(-3.0, 34.0))
+  tab.finger_up()
+  expect tab.attribute("Boat 1", "aria-description") == "From d4 to e4"
+}
