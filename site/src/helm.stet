@@ -4,6 +4,7 @@ import icons { Icon }
 import ./chart { Direction }
 import ./game { Stroke }
 import ./play
+import ./pull { Point, pulled_to }
 import ./river { Boat }
 import ./square { Square }
 
@@ -22,7 +23,7 @@ pub view Helm() {
 
 view BoatButton(index: Int, boat: Boat) {
   var is_dragging = false
-  var pull: Stroke? = none
+  var pulled: Stroke? = none
   live corner = Square { x: min(boat.bow.x, boat.stern.x), y: min(boat.bow.y, boat.stern.y) }
   live wide = if boat.bow.y == boat.stern.y { 2 } else { 1 }
   live tall = 3 - @wide
@@ -32,21 +33,20 @@ view BoatButton(index: Int, boat: Boat) {
     @is_dragging = event.button == 0
   }
 
-  // However far the boat is pulled, it aims at a square beside it.
   fn drag(event: PointerEvent) {
     if not @is_dragging { return }
-    right = (event.x / event.width * F64(@wide)).floor().to_int_clamped(-1, @wide)
-    down = (event.y / event.height * F64(@tall)).floor().to_int_clamped(-1, @tall)
-    stroke = Stroke.row(index, @corner.shifted(right, down))
-    @pull = stroke
-    play.aim_at(stroke)
+    x = 100.0 * (F64(@corner.x) + event.x / event.width * F64(@wide))
+    y = 100.0 * (F64(@corner.y) + event.y / event.height * F64(@tall))
+    if @pulled is some(stroke) { play.look_away(stroke) }
+    @pulled = pulled_to(boat, Point(x, y)).map(to => Stroke.row(index, to))
+    if @pulled is some(stroke) { play.aim_at(stroke) }
   }
 
   // A hint, a key or another finger may have aimed since the boat was grabbed.
   fn let_go(is_canceled: Bool = false) {
     if not @is_dragging { return }
     @is_dragging = false
-    stroke = @pull.take() else return
+    stroke = @pulled.take() else return
     if play.aim != stroke { return }
     if is_canceled { play.look_away(stroke) } else { play.take_stroke(stroke) }
   }

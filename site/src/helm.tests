@@ -67,7 +67,7 @@ fn spot(tab: BrowserTab, square: Square, toward: Square, inset: Int) -> (F64, F6
   (F64(x) * scale, F64(y) * scale)
 }
 
-fn pull(tab: BrowserTab, from: Square, to: Square, inset: Int) {
+fn swipe(tab: BrowserTab, from: Square, to: Square, inset: Int) {
   (start, end) = (spot(tab, from, to, inset), spot(tab, to, from, inset))
   tab.finger_down(css(".helm"), start.0, start.1)
   tab.finger_move(css(".helm"), end.0, end.1)
@@ -91,7 +91,7 @@ test "whatever else is tapped, a boat goes just where it's pulled" {
         targets = game.river.targets(index)
         to = targets[rng.below(targets.size)]
         ends = [game.river.boats[index].bow, game.river.boats[index].stern]
-        pull(tab, ends[rng.below(2)], to, [8, 50][rng.below(2)])
+        swipe(tab, ends[rng.below(2)], to, [8, 50][rng.below(2)])
         game.play(:row(index, to))
       }
     }
