@@ -40,11 +40,9 @@ pub fn pulled_to(boat: Boat, pointer: Point) -> Square? {
     }
   }
 
-  (bow, stern) = (boat.bow, boat.stern)
-  to = Square {
-    x: pointer.x.floor_div(100).clamp(min(bow.x, stern.x) - 1, max(bow.x, stern.x) + 1),
-    y: pointer.y.floor_div(100).clamp(min(bow.y, stern.y) - 1, max(bow.y, stern.y) + 1),
-  }
-
-  if boat.covers(to) { none } else { to }
+  if pointer.is_in(boat.bow) or pointer.is_in(boat.stern) { return none }
+  around = boat.bow.neighbors() + boat.stern.neighbors()
+  around
+    .filter(square => not boat.covers(square))
+    .min_by(square => pointer.squared_distance_to(square))
 }
