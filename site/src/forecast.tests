@@ -42,3 +42,10 @@ test "holding water forecasts the drift" {
   tab.hover("Hold water")
   expect tab.count(css(".course.drifting")) == 3 and tab.count(css(".alarm")) == 0
 }
+
+test "the keyboard can see the drift before holding water" {
+  tab = open_tab("/")
+  tab.click("Reach 3, Penton Hook")
+  tab.focus("Hold water")
+  expect tab.count(css(".course.drifting")) == 3
+}
