@@ -49,3 +49,16 @@ test "the keyboard can see the drift before holding water" {
   tab.focus("Hold water")
   expect tab.count(css(".course.drifting")) == 3
 }
+
+test "tabbing to any button shows all that pointing at it does" {
+  (keyboard, mouse) = (open_tab("/"), open_tab("/", browser: "other"))
+  reach = each("Reach 3, Penton Hook", "Reach 12, Abingdon")
+  for tab in [keyboard, mouse] { tab.press_in(reach, "enter") }
+  keyboard.focus("How to play")
+  for _ in 0..keyboard.count(css("button:enabled")) {
+    name = keyboard.name_of(css("button:focus"))
+    mouse.hover(name)
+    expect (name, keyboard.screen()) == (name, mouse.screen())
+    keyboard.press("tab")
+  }
+}
