@@ -12,6 +12,8 @@ pub view Controls() {
         on.click={play.take_stroke(:hold)}
         on.pointerenter={play.aim_at(:hold)}
         on.pointerleave={play.look_away(:hold)}
+        on.focus={play.aim_at(:hold)}
+        on.blur={play.look_away(:hold)}
       >
         <Icon name={icons.anchor}/>"Hold water"
       </button>

@@ -56,5 +56,7 @@ view Pens() {
 view Keys() {
   <h3>"Keys"</h3>
   <shortcuts.Sheet class="keys" commands={keys.commands}/>
-  <p>"Press an arrow again to aim the boat's other end, and Enter to row."</p>
+  <p>
+    "Press an arrow again to aim the boat's other end, and Enter to row. Tab to Hold water to see the drift first."
+  </p>
 }
