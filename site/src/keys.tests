@@ -1,5 +1,6 @@
 import test_tabs { css, open_tab }
-import ./helpers { figures }
+import ./helpers { figures, row }
+import ./layout { route }
 
 with test_tabs
 
@@ -43,4 +44,28 @@ test "Enter takes the stroke that's forecast, even if a hint has changed it" {
   tab.click("Reach 3, Penton Hook")
   for key in "up h enter".words() { tab.press(key) }
   expect figures(tab)[0] == "1" and tab.attribute("Boat 1", "aria-description") == "From b4 to c4"
+}
+
+test "after a hint to hold water, Enter holds and doesn't press the last button again" {
+  tab = open_tab("/")
+  row(tab, route("1:e4 1:f4 1:g4 1:h4"))
+  tab.click("Undo")
+  for key in "h enter".words() { tab.press(key) }
+  expect figures(tab) == ["4", "4", "3 of 3"]
+}
+
+test "a hint that's asked for twice is taken too, by Enter or by Space" {
+  tab = open_tab("/")
+  for key in each("h shift+tab h enter", "h up h space").words() { tab.press(key) }
+  expect tab.attribute("Boat 1", "aria-description") == "From d4 to e4"
+}
+
+test "holding Enter down takes one stroke" {
+  tab = open_tab("/")
+  tab.click("Reach 3, Penton Hook")
+  for key in "up h".words() { tab.press(key) }
+  tab.key_down("enter")
+  tab.key_repeat("enter")
+  tab.key_up("enter")
+  expect figures(tab)[0] == "1"
 }
