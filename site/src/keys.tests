@@ -1,6 +1,8 @@
-import test_tabs { css, open_tab }
-import ./helpers { figures, row }
+import test_tabs { BrowserTab, css, open_tab }
+import ./game { Stroke }
+import ./helpers { expect_shows, figures, row }
 import ./layout { route }
+import ./reaches { reaches }
 
 with test_tabs
 
@@ -68,4 +70,45 @@ test "holding Enter down takes one stroke" {
   tab.key_repeat("enter")
   tab.key_up("enter")
   expect figures(tab)[0] == "1"
+}
+
+fn forecast(tab: BrowserTab) -> Stroke? {
+  if not tab.is_visible("This stroke would startle") { return none }
+  if tab.count(css(".phantom")) == 0 { return :hold }
+  boat = tab.name_of(css(".grip[aria-pressed=true]")).replace("Boat ", "")
+  route("{boat}:{tab.name_of(css(".aimed")).replace("Row to ", "")}")[0]
+}
+
+type Key = h | up | down | left | right | tab | back_tab | one | two
+type Keys = List<Key> where it.size <= 4
+data Turn { keys: Keys, clicks_hint: Bool, points_at_hold: Bool, by_space: Bool }
+type Turns = List<Turn> where 1 <= it.size <= 4
+
+test "whatever aimed it, one press of Enter or Space takes the stroke that's forecast" (
+  turns: Turns,
+) {
+  tab = open_tab("/")
+  tab.click("Reach 4, Runnymede")
+  var game = reaches[3].start()
+  for turn in turns {
+    for key in turn.keys {
+      tab.press(match key {
+        :back_tab => "shift+tab"
+        :one => "1"
+        :two => "2"
+        else => key.name
+      })
+    }
+
+    if turn.clicks_hint { tab.click("Hint") }
+    if forecast(tab) is none { continue }
+    if turn.points_at_hold { tab.hover("Hold water") }
+    game.play(forecast(tab) else panic("the forecast has gone"))
+    key = if turn.by_space { "space" } else { "enter" }
+    tab.key_down(key)
+    tab.key_repeat(key)
+    tab.key_up(key)
+    expect_shows(tab, game)
+    tab.hover(css("h1"))
+  }
 }
