@@ -1,5 +1,6 @@
 // The line of news and the buttons under the picture.
 import icons { Icon }
+import ./keys
 import ./play
 
 pub view Controls() {
@@ -7,6 +8,7 @@ pub view Controls() {
     <p role="status"><News/></p>
     <div class="row">
       <button
+        id={play.button_id(:hold)}
         class="primary"
         disabled={play.game.is_finished()}
         on.click={play.take_stroke(:hold)}
@@ -14,6 +16,7 @@ pub view Controls() {
         on.pointerleave={play.look_away(:hold)}
         on.focus={play.aim_at(:hold)}
         on.blur={play.look_away(:hold)}
+        on.keydown={keys.confirm(event, :hold)}
       >
         <Icon name={icons.anchor}/>"Hold water"
       </button>

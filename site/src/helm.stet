@@ -3,6 +3,7 @@
 import icons { Icon }
 import ./chart { Direction }
 import ./game { Stroke }
+import ./keys
 import ./play
 import ./pull { Point, pulled_to }
 import ./river { Boat }
@@ -68,8 +69,6 @@ view BoatButton(index: Int, boat: Boat) {
   ></button>
 }
 
-pub fn target_id(square: Square) -> HtmlName { "target-{square.x}-{square.y}" }
-
 // A finger can't hover, so its first tap only aims.
 type Press = aims | rows
 
@@ -89,12 +88,11 @@ view Target(index: Int, boat: Boat, to: Square) {
   }
 
   <button
-    id={target_id(to)}
+    id={play.button_id(@stroke)}
     class="plain target"
     aria-label="Row to {to.name()}"
     style.grid-column-start={to.x + 1}
     style.grid-row-start={to.y + 1}
-    autofocus={@is_hinted}
     class.hinted={@is_hinted}
     class.aimed={play.aim == @stroke}
     on.pointerdown={@press = if event.touch and play.aim != @stroke { :aims } else { :rows }}
@@ -103,7 +101,7 @@ view Target(index: Int, boat: Boat, to: Square) {
     on.focus={play.aim_at(@stroke)}
     on.blur={play.look_away(@stroke)}
     on.click={click(event)}
-    on.keydown.enter.prevent={play.take_stroke(play.aim else @stroke)}
+    on.keydown={keys.confirm(event, @stroke)}
   >
     if @heading is some(heading) {
       <span style.rotate="{heading.degrees}deg"><Icon name={icons.arrow_right}/></span>

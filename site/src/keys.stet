@@ -1,7 +1,7 @@
 // The keyboard.
 import widgets/shortcuts { Command }
 import ./chart { Direction }
-import ./helm { target_id }
+import ./game { Stroke }
 import ./play
 
 pub type Order = choose(Int) | steer(Direction) | hold | take_back | restart | hint
@@ -34,14 +34,19 @@ pub fn press(event: KeyEvent) {
   }
 }
 
-// Either end of a boat can turn sideways, so a second press aims the other end. The square gets the
-// focus, and Enter then rows to it.
+// For a key on a stroke's button. The forecast wins, since the pointer may have aimed elsewhere.
+pub fn confirm(event: KeyEvent, stroke: Stroke) {
+  if event.key != "Enter" and event.key != " " { return }
+  event.prevent_default()
+  if not event.repeat { play.take_stroke(play.aim else stroke) }
+}
+
+// Either end of a boat can turn sideways, so a second press aims the other end.
 fn steer(direction: Direction) {
   index = play.chosen_boat
   boat = play.game.river.boats[index]
   squares = [direction.from(boat.bow), direction.from(boat.stern)]
   open = squares.filter(to => play.can_take(:row(index, to)))
   to = open.min_by(square => play.aim == :row(index, square)) else return
-  Window.focus(target_id(to))
-  play.aim_at(:row(index, to))
+  play.focus_on(:row(index, to))
 }

@@ -62,6 +62,13 @@ test "a hint that's asked for twice is taken too, by Enter or by Space" {
   expect tab.attribute("Boat 1", "aria-description") == "From d4 to e4"
 }
 
+test "a hint takes the focus from another boat's arrow" {
+  tab = open_tab("/")
+  tab.click("Reach 2, Shepperton")
+  for key in "2 down h enter".words() { tab.press(key) }
+  expect tab.attribute("Boat 1", "aria-description") == "From d3 to d4"
+}
+
 test "holding Enter down takes one stroke" {
   tab = open_tab("/")
   tab.click("Reach 3, Penton Hook")

@@ -50,6 +50,17 @@ pub fn aim_at(stroke: Stroke) {
   @aim = if can_take(stroke) { stroke } else { none }
 }
 
+// Aims at a stroke and gives its button the focus, so that Enter takes it.
+pub fn focus_on(stroke: Stroke) {
+  Window.focus(button_id(stroke))
+  aim_at(stroke)
+}
+
+pub fn button_id(stroke: Stroke) -> HtmlName {
+  :row(_, to) = stroke else return "hold-water"
+  "target-{to.x}-{to.y}"
+}
+
 // The pointer may leave one square after the keys have already aimed at another.
 pub fn look_away(stroke: Stroke) {
   if @aim == stroke { @aim = none }
@@ -85,7 +96,7 @@ pub fn ask_for_hint() {
   @hint = hint_for(@game, @reach.best_route())
   some(:try_next(stroke)) = @hint else return
   if stroke is :row(boat, _) { choose_boat(boat) }
-  aim_at(stroke)
+  focus_on(stroke)
 }
 
 // An aim or a hint is only good for the position that it was made in.
