@@ -12,7 +12,7 @@ import ./tally { Heading, Result, Tally }
 
 // Whatever the player does, the ledger is only written for a finished attempt.
 claim before play.enter_in_ledger(attempt) { attempt.scene.game.is_finished() }
-claim never uses Storage.set except [play.enter_in_ledger, play.remember_reach]
+claim never uses Storage.set except [play.enter_in_ledger, play.log_attempt, play.remember_reach]
 
 var shows_ledger = false
 var shows_rules = false

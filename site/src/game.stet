@@ -1,4 +1,5 @@
 // One attempt at a reach: the strokes so far, and who has been counted.
+import json { Json }
 import ./pens { family_pen, is_shut_in }
 import ./reactions { Reaction, react, tells_each_move }
 import ./river { Bird, Family, River }
@@ -7,6 +8,7 @@ import ./stir { birds_react }
 
 // To hold water is to keep every boat still, and it costs a stroke like any other.
 pub type Stroke = row(boat: Int, to: Square) | hold
+pub Stroke is Json
 
 pub type Game {
   pub readonly river: River,

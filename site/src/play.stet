@@ -5,14 +5,19 @@ import ./attempt { Attempt }
 import ./game { Stroke }
 import ./hints { Hint, hint_for }
 import ./ledger { Ledger }
+import ./logbook { Logbook }
 import ./reaches { reaches }
 
 live saved_ledger = storage.slot("ledger", Ledger())
+live saved_logbook = storage.slot("logbook", Logbook())
 
 // This is only read as the page opens, so that another tab can't change the reach under the player.
 live last_visited = storage.slot("reach", "")
 
-var attempt = Attempt(reaches.first_where(it => it.name == @last_visited.value) else reaches[0])
+var attempt = @saved_logbook.value.resume(
+  reaches.first_where(it => it.name == @last_visited.value) else reaches[0]
+)
+
 pub var chosen_boat = 0
 
 // The stroke that the player is thinking about.
@@ -26,11 +31,11 @@ pub live reach_index: Int = reaches.find(@reach) else panic("no such reach")
 pub live scene = @attempt.scene
 pub live game = @scene.game
 pub live outcome = @aim.map(stroke => @scene.after(stroke))
-pub live can_undo = @history.can_undo()
+pub live can_undo = @history.can_undo() or not @game.strokes.is_empty()
 
 pub fn visit(index: Int) {
   forget_plans()
-  @attempt = Attempt(reaches[index])
+  @attempt = @saved_logbook.value.resume(reaches[index])
   @chosen_boat = 0
   @history.clear()
   remember_reach()
@@ -71,6 +76,14 @@ pub fn take_stroke(stroke: Stroke) {
   forget_plans()
   @history.change(edit @attempt, it => it.play(stroke))
   if @game.is_finished() { enter_in_ledger(copy @attempt) }
+  log_attempt()
+}
+
+// Another tab may have gone elsewhere since, so this marks the reach too.
+fn log_attempt() {
+  current = copy @attempt
+  @saved_logbook.change(it => it.keep(current))
+  remember_reach()
 }
 
 fn enter_in_ledger(finished: Attempt) {
@@ -81,13 +94,19 @@ fn enter_in_ledger(finished: Attempt) {
 
 pub fn take_back() {
   forget_plans()
-  @history.undo(edit @attempt)
+  if not @can_undo { return }
+
+  // The history doesn't have the strokes that an attempt was resumed with.
+  if not @history.undo(edit @attempt) { @attempt.rewind_to(@game.strokes.size - 1) }
+  log_attempt()
 }
 
 // This is a step like any other, so Undo brings the attempt back.
 pub fn rewind_to(keep: Int) {
   forget_plans()
+  if keep == @game.strokes.size { return }
   @history.change(edit @attempt, it => it.rewind_to(keep))
+  log_attempt()
 }
 
 pub fn restart() { rewind_to(0) }

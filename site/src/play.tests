@@ -1,4 +1,4 @@
-import test_tabs { open_tab }
+import test_tabs { css, open_tab }
 import ./game { Game }
 import ./helpers { after_strokes, expect_shows, figures, row }
 import ./layout { route }
@@ -20,6 +20,50 @@ test "an attempt outlasts a reload, with the birds that it has counted" {
   row(tab, route("2:g5 hold"))
   tab.reload()
   expect figures(tab) == ["2", "8", "3 of 6"]
+}
+
+test "a finished reach starts afresh" {
+  tab = open_tab("/")
+  row(tab, route("1:e4 1:f4 1:g4 hold"))
+  tab.reload()
+  expect figures(tab)[0] == "0" and tab.texts(css("nav .done b")) == ["1"]
+}
+
+test "two tabs keep each other's attempts, and an idle one erases none" {
+  (first, second) = (open_tab("/"), open_tab("/"))
+  row(first, route("1:e4"))
+  for key in ["r", "z"] { second.press(key) }
+  first.reload()
+  second.click("Reach 2, Shepperton")
+  row(second, route("1:d4"))
+  row(first, route("1:f4"))
+  first.reload()
+  expect figures(first) == ["2", "4", "0 of 3"]
+  first.click("Reach 2, Shepperton")
+  expect figures(first) == ["1", "5", "0 of 4"]
+}
+
+test "saved strokes are played only as far as they make sense, and never to a finish" {
+  (rest, strokes) = each(
+    (`{"row":[7,{"x":5,"y":3}]},"hold"`, "1"),
+    (`{"row":[0,{"x":99,"y":-99}]},"hold"`, "1"),
+    (`{"row":[0,{"x":5,"y":3}]},{"row":[0,{"x":6,"y":3}]},"hold","hold"`, "3"),
+    (`"capsize"`, "0"),
+  )
+  tab = open_tab("/")
+  tab.store(:local, "logbook", `{"strokes":{"Sunbury":[{"row":[0,{"x":4,"y":3}]},` + rest + "]}}")
+  tab.reload()
+  expect figures(tab) == [strokes, "4", "0 of 3"]
+}
+
+test "with no room to save, the player is told, and an attempt lasts as long as the page" {
+  tab = open_tab("/")
+  tab.set_storage_full(true)
+  row(tab, route("1:e4"))
+  expect tab.is_visible("Your changes couldn't be saved on this device.")
+  tab.click("Reach 2, Shepperton")
+  tab.click("Reach 1, Sunbury")
+  expect figures(tab)[0] == "1" and tab.is_enabled("Undo")
 }
 
 type Step = stroke(pick: u8) | undo | restart | change_reach | reload

@@ -1,10 +1,12 @@
 // The squares of the river, which flows from right to left.
+import json { Json }
 
 // This leaves room to look past the edges of a chart, and keeps distances from overflowing.
 type Coordinate = Int where -99 <= it <= 99
 
 // Column 0 is the downstream end, and row 0 is at the top.
 pub data Square { x: Coordinate, y: Coordinate }
+pub Square is Json
 
 // The distance in steps, none of which is diagonal.
 pub fn Square.steps_to(self, other: Square) -> Int { (@x - other.x).abs() + (@y - other.y).abs() }

@@ -1,0 +1,50 @@
+// The strokes of each attempt that's still under way, so that it can be taken up again.
+import json { Json }
+import ./attempt { Attempt }
+import ./game { Game, Stroke }
+import ./reaches { Reach }
+
+pub type Logbook { strokes: Map<Text, List<Stroke>> = Map() }
+pub Logbook is Json
+
+pub fn Logbook.new() -> Logbook { Logbook {} }
+
+fn Logbook.strokes_at(self, reach: Str) -> List<Stroke> { @strokes.get(reach) else [] }
+
+// A finished attempt is in the ledger, so its reach starts afresh.
+pub fn Logbook.keep(edit self, attempt: Attempt) {
+  spec played = attempt.scene.game
+  claim if played.is_finished() {
+    @strokes_at(attempt.reach.name).is_empty()
+  } else {
+    @strokes_at(attempt.reach.name) == played.strokes
+  }
+
+  claim every other: Text {
+    other == attempt.reach.name or @strokes_at(other) == old @strokes_at(other)
+  }
+
+  game = attempt.scene.game
+  @strokes[attempt.reach.name] = if game.is_finished() { [] } else { game.strokes }
+}
+
+// Saved strokes may have been written by hand or for an older chart, so they're played again.
+pub fn Logbook.resume(self, reach: Reach) -> Attempt {
+  spec logged = @strokes_at(reach.name)
+  claim result.reach == reach and logged.starts_with(result.scene.game.strokes)
+  claim if logged.get(result.scene.game.strokes.size) is some(next) {
+    not stays_under_way(result.scene.game, next)
+  }
+
+  var attempt = Attempt(reach)
+  for stroke in @strokes_at(reach.name) {
+    if not stays_under_way(attempt.scene.game, stroke) { break }
+    attempt.play(stroke)
+  }
+
+  attempt
+}
+
+fn stays_under_way(game: Game, stroke: Stroke) -> Bool {
+  game.allows(stroke) and not game.after(stroke).is_finished()
+}
