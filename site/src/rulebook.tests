@@ -1,0 +1,20 @@
+import test_tabs { css, open_tab }
+
+with test_tabs
+
+test "a swan is startled from behind another bird, and the rulebook says that it can be" {
+  tab = open_tab("/")
+  tab.click("Reach 12, Abingdon")
+  tab.hover("Row to c4")
+  expect tab.count(css("[aria-label='Cygnet A3 at d4']")) == 1
+  expect tab.texts(css(".choices figcaption")) == ["A2 stays at e4"]
+
+  tab.click("How to play")
+  expect tab.has_text(css("dialog"), "Distances are counted straight over birds, boats and bank")
+}
+
+test "the rulebook says who goes first where two currents meet" {
+  tab = open_tab("/")
+  tab.click("How to play")
+  expect tab.has_text(css("dialog"), "one that's blocked tries again after the others")
+}
