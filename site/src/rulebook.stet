@@ -38,11 +38,11 @@ view Strokes() {
     </li>
     <li>
       <b>"The rest drift "</b>
-      "one square along the ripples, if there's room. Pale water is still."
+      "one square along the ripples, if there's room. They try by tag, and one that's blocked tries again after the others. Pale water is still."
     </li>
   </ol>
   <p>
-    "No step is diagonal, or passes through a boat or a bird. Birds choose in the order of their tags, and settle ties by the numbered diagram."
+    "No step is diagonal. Distances are counted straight over birds, boats and bank, but a bird only swims through free water. Birds choose in the order of their tags, and settle ties by the numbered diagram."
   </p>
 }
 
