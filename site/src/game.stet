@@ -1,7 +1,7 @@
 // One attempt at a reach: the strokes so far, and who has been counted.
 import json { Json }
 import ./pens { family_pen, is_shut_in }
-import ./reactions { Reaction, react, tells_each_move }
+import ./reactions { Reaction, react, shows_best_choice, tells_each_move }
 import ./river { Bird, Family, River }
 import ./square { Square }
 import ./stir { birds_react }
@@ -137,6 +137,7 @@ pub fn Game.play(edit self, stroke: Stroke) -> ignorable List<Reaction> {
   claim @river.birds == old @river.birds
   claim is_outcome(old @river, stroke, @river)
   claim tells_each_move(result, old @river.places, @river.places)
+  claim every reaction in result { shows_best_choice(reaction) }
   claim every family: Family {
     @penned.has(family) == (family_pen(@river, family) is not none)
   }
@@ -168,6 +169,7 @@ fn move_everything(edit river: River, stroke: Stroke) -> List<Reaction> {
   proved require if stroke is :row(boat, to) { river.can_row(boat, to) }
   claim is_outcome(old river, stroke, river)
   claim tells_each_move(result, old river.places, river.places)
+  claim every reaction in result { shows_best_choice(reaction) }
 
   :row(boat, to) = stroke else return react(edit river, none)
   river.row(boat, to)

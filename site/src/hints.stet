@@ -11,6 +11,13 @@ const lookahead = 4
 pub fn hint_for(game: Game, route: [Stroke]) -> Hint? {
   claim (result is none) == game.is_finished()
 
+  // A stroke that's advised is the route's next, or else it begins a shortest finish.
+  claim if result is some(:try_next(stroke)) {
+    route.starts_with(game.strokes + [stroke]) or any end: Game {
+      is_shortest_finish(game, end) and end.strokes.get(game.strokes.size) == stroke
+    }
+  }
+
   // The player is only sent back if no finish is near, and no farther than where they left the
   // route.
   claim if result is some(:go_back(keep)) {
@@ -27,6 +34,12 @@ pub fn hint_for(game: Game, route: [Stroke]) -> Hint? {
   if shared == game.strokes.size { return :try_next(route[shared]) }
   finish = shortest_finish(game, lookahead) else return :go_back(shared)
   :try_next(finish[0])
+}
+
+spec fn is_shortest_finish(game: Game, end: Game) -> Bool {
+  leads_to(game, end) and end.is_finished() and every other: Game {
+    if leads_to(game, other) and other.is_finished() { end.strokes.size <= other.strokes.size }
+  }
 }
 
 fn shared_opening(taken: [Stroke], route: [Stroke]) -> Int {

@@ -51,6 +51,12 @@ pub fn Ledger.is_complete(self) -> Bool {
 
 // The next reach upriver that isn't counted, or else the first one that was skipped.
 pub fn Ledger.next_after(self, index: Int) -> Int? {
+  require 0 <= index < reaches.size
+  claim (result is none) == every i, reach in reaches { i == index or @best.has(reach.name) }
+  claim if result is some(next) {
+    next != index and reaches.get(next) is some(reach) and not @best.has(reach.name)
+  }
+
   onward = List.filled_by(reaches.size, i => (index + 1 + i) % reaches.size)
   onward.first_where(i => i != index and not @best.has(reaches[i].name))
 }

@@ -44,6 +44,7 @@ pub fn react(edit river: River, rowed: Boat?) -> List<Reaction> {
   // No bird is lost, and nothing but the birds moves.
   claim river.birds == old river.birds and river.boats == old river.boats
   claim stir.birds_react(old river, rowed, river)
+  claim every reaction in result { shows_best_choice(reaction) }
   claim tells_each_move(result, old river.places, river.places)
   claim every bird in 0..river.birds.size {
     is_startled(old river, rowed, bird)
@@ -78,6 +79,8 @@ fn startle_adults(edit river: River, rowed: Boat?) -> List<Reaction> {
     reaction.cause is :startled(_) and reaction.from.steps_to(reaction.to) <= 2
   }
 
+  claim every reaction in result { shows_best_choice(reaction) }
+
   var reactions = List<Reaction>()
   boat = rowed else return reactions
   for bird in 0..river.birds.size {
@@ -97,6 +100,8 @@ fn startle_adults(edit river: River, rowed: Boat?) -> List<Reaction> {
       }
     }
 
+    invariant every reaction in reactions { shows_best_choice(reaction) }
+
     from = river.places[bird]
     if not river.birds[bird].is_adult or boat.steps_to(from) > alarm_range { continue }
     to = glide.open_water(river, from)
@@ -105,6 +110,21 @@ fn startle_adults(edit river: River, rowed: Boat?) -> List<Reaction> {
   }
 
   reactions
+}
+
+// The numbers that are shown for a startled adult bear out its choice: none beats the one it took.
+pub spec fn shows_best_choice(reaction: Reaction) -> Bool {
+  opaque
+
+  :startled(clearances) = reaction.cause else return true
+  any rank, offset in glide.tie_order {
+    reaction.to.x == reaction.from.x + offset.0
+      and reaction.to.y == reaction.from.y + offset.1
+      and clearances.get(rank) is some(some(best))
+      and every other in clearances {
+        if other is some(steps) { steps <= best }
+      }
+  }
 }
 
 fn clearances_around(river: River, from: Square) -> List<Int?> {

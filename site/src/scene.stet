@@ -3,7 +3,7 @@ import ./commentary
 import ./river { Boat }
 import ./pens { family_pen }
 import ./game { Game, Stroke, is_step }
-import ./reactions { Reaction, tells_each_move }
+import ./reactions { Reaction, shows_best_choice, tells_each_move }
 import ./square { Square }
 
 pub type Scene {
@@ -27,6 +27,7 @@ pub fn Scene.new(game: Game) -> Scene {
 pub fn Scene.after(self, stroke: Stroke) -> Scene {
   claim is_step(@game, stroke, result.game)
   claim tells_each_move(result.reactions, @game.river.places, result.game.river.places)
+  claim every reaction in result.reactions { shows_best_choice(reaction) }
 
   var next = copy self
   next.reactions = next.game.play(stroke)
