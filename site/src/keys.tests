@@ -1,4 +1,4 @@
-import test_tabs { BrowserTab, css, open_tab }
+import test_tabs { BrowserTab, css, open_tab, wait }
 import ./game { Stroke }
 import ./helpers { expect_shows, figures, row }
 import ./layout { route }
@@ -118,4 +118,16 @@ test "whatever aimed it, one press of Enter or Space takes the stroke that's for
     expect_shows(tab, game)
     tab.hover(css("h1"))
   }
+}
+
+test "the press that finishes a reach doesn't also leave it" {
+  tab = open_tab("/")
+  row(tab, route("1:e4 1:f4 1:g4"))
+  tab.press("h")
+  key = each("enter", "space")
+  tab.key_down(key)
+  wait(2s)
+  tab.key_repeat(key)
+  tab.key_up(key)
+  expect tab.texts(css("h2")) == ["Sunbury", "All up!"]
 }
