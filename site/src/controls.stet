@@ -16,7 +16,8 @@ pub view Controls() {
         on.pointerleave={play.look_away(:hold)}
         on.focus={play.aim_at(:hold)}
         on.blur={play.look_away(:hold)}
-        on.keydown={keys.confirm(event, :hold)}
+        on.keydown.enter.prevent={keys.confirm(event, :hold)}
+        on.keyup.space.prevent={keys.confirm(event, :hold)}
       >
         <Icon name={icons.anchor}/>"Hold water"
       </button>

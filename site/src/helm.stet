@@ -101,7 +101,8 @@ view Target(index: Int, boat: Boat, to: Square) {
     on.focus={play.aim_at(@stroke)}
     on.blur={play.look_away(@stroke)}
     on.click={click(event)}
-    on.keydown={keys.confirm(event, @stroke)}
+    on.keydown.enter.prevent={keys.confirm(event, @stroke)}
+    on.keyup.space.prevent={keys.confirm(event, @stroke)}
   >
     if @heading is some(heading) {
       <span style.rotate="{heading.degrees}deg"><Icon name={icons.arrow_right}/></span>

@@ -34,10 +34,8 @@ pub fn press(event: KeyEvent) {
   }
 }
 
-// For a key on a stroke's button. The forecast wins, since the pointer may have aimed elsewhere.
+// For Enter or Space on a stroke's button. The forecast wins, in case the pointer has moved it.
 pub fn confirm(event: KeyEvent, stroke: Stroke) {
-  if event.key != "Enter" and event.key != " " { return }
-  event.prevent_default()
   if not event.repeat { play.take_stroke(play.aim else stroke) }
 }
 
