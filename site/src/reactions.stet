@@ -87,6 +87,8 @@ fn startle_adults(edit river: River, rowed: Boat?) -> List<Reaction> {
     // The river as it is now is the one that this bird sees.
     invariant is_turn_of(bird, river, old river, river)
     invariant tells_each_move(reactions, old river.places, river.places)
+
+    // Of the birds before it, just the startled ones have reacted.
     invariant every i: Int {
       has_reacted(reactions, i) == (i < bird and is_startled(old river, rowed, i))
     }
