@@ -1,19 +1,10 @@
 import random
-import test_tabs { BrowserTab, css, open_blank_tab, open_tab }
-import ./helpers { expect_shows, figures }
+import test_tabs { BrowserTab, css, open_tab }
+import ./helpers { expect_shows, figures, open_phone }
 import ./reaches { reaches }
 import ./shapes { center_x, center_y }
 
 with test_tabs
-
-// A square is about 31 pixels wide here.
-fn open_phone() -> BrowserTab {
-  tab = open_blank_tab()
-  tab.add_touch_screen()
-  tab.resize(360, 740)
-  tab.visit("/")
-  tab
-}
 
 test "a finger's first tap looks ahead, and its second rows" {
   tab = open_phone()

@@ -1,5 +1,5 @@
 // Charts and steps that several files' tests use.
-import test_tabs { BrowserTab, css }
+import test_tabs { BrowserTab, css, open_blank_tab }
 import ./game { Game, Stroke }
 
 pub const pond = """
@@ -23,6 +23,15 @@ pub const bays = """
 pub fn after_strokes(take game: Game, strokes: [Stroke]) -> Game {
   for stroke in strokes { game.play(stroke) }
   game
+}
+
+// At the default size, a square is about 31 pixels wide.
+pub fn open_phone(width: Int = 360, height: Int = 740) -> BrowserTab {
+  tab = open_blank_tab()
+  tab.add_touch_screen()
+  tab.resize(width, height)
+  tab.visit("/")
+  tab
 }
 
 // Takes strokes on the page, by the buttons that a player would press.
