@@ -1,5 +1,9 @@
+import random
 import test_tabs { BrowserTab, css, open_tab }
-import ./helpers { figures, open_phone, status }
+import ./game { Game, Stroke }
+import ./helpers { after_strokes, expect_shows, figures, forecast, open_phone, status }
+import ./hints { hint_for }
+import ./reaches { reaches }
 
 with test_tabs
 
@@ -76,4 +80,89 @@ test "the help for touch and the rulebook say that Hold water takes two taps" {
   expect status(tab).contains(advice)
   tab.tap("How to play")
   expect tab.has_text(css("dialog"), advice)
+}
+
+fn button_for(stroke: Stroke) -> Text {
+  :row(_, to) = stroke else return "Hold water"
+  "Row to {to.name()}"
+}
+
+type Tap = hold | arrow | whatever_is_forecast | boat | hint | undo | restart | away_and_back
+
+// Touch needs Chromium, where a few long runs try more in the time than many short ones.
+test "a tap takes a stroke just when that stroke is forecast, and otherwise forecasts it" {
+  set_time_limit(300s)
+  var rng = random.new(each(1, 2, 3))
+  reach = reaches[2]
+  tab = open_phone()
+  tab.tap("Reach 3, Penton Hook")
+  var game = reach.start(), earlier = List<Game>(), chosen = 0
+  var aim: Stroke? = none
+
+  // Each kind of tap comes straight after each of the three that can make a forecast.
+  var pairs = Tap.all.flat_map(second => [Tap.hold, :arrow, :hint].map(first => [first, second]))
+  rng.shuffle(edit pairs)
+  for tap in pairs.flat_map(pair => pair) {
+    aimed = aim.take()
+    match tap {
+      :hold | :arrow | :whatever_is_forecast => {
+        targets = game.river.targets(chosen)
+        stroke = match tap {
+          :arrow => Stroke.row(chosen, targets[rng.below(targets.size)])
+          :hold => :hold
+          else => aimed else :hold
+        }
+
+        tab.tap(button_for(stroke))
+        if aimed == stroke {
+          earlier.push(game)
+          game.play(stroke)
+        } else {
+          aim = stroke
+        }
+      }
+      :boat => {
+        chosen = rng.below(2)
+        tab.tap("Boat {chosen + 1}")
+      }
+      :hint => {
+        tab.tap("Hint")
+        if hint_for(game, reach.best_route()) is some(:try_next(stroke)) { aim = stroke }
+        if aim is some(:row(boat, _)) { chosen = boat }
+      }
+      // With no strokes to take back, their buttons may be disabled.
+      :undo | :restart if game.strokes.is_empty() => aim = copy aimed
+      :undo => {
+        tab.tap("Undo")
+        all_but_last = game.strokes[..game.strokes.size - 1]
+        game = earlier.pop() else after_strokes(reach.start(), all_but_last)
+      }
+      :restart => {
+        tab.tap("Restart")
+        earlier.push(game)
+        game = reach.start()
+      }
+      :away_and_back => {
+        tab.tap("Reach 4, Runnymede")
+        expect forecast(tab) is none
+        tab.tap("Reach 3, Penton Hook")
+        earlier.clear()
+        chosen = 0
+      }
+    }
+
+    expect_shows(tab, game)
+    expect forecast(tab) == aim and is_waiting(tab) == (aim == :hold)
+  }
+}
+
+test "a tap takes no stroke if a key ended the forecast while the finger was down" {
+  tab = open_phone()
+  label = each("Hold water", "Row to d4")
+  (key, strokes) = each(("w", "1"), ("1", "0"))
+  for target in ["Reach 3, Penton Hook", label] { tab.tap(target) }
+  tab.finger_down(label, 15, 15)
+  tab.press(key)
+  tab.finger_up()
+  expect figures(tab)[0] == strokes
 }

@@ -1,6 +1,7 @@
 // Charts and steps that several files' tests use.
 import test_tabs { BrowserTab, css, open_blank_tab }
 import ./game { Game, Stroke }
+import ./layout { route }
 
 pub const pond = """
   ..........
@@ -51,6 +52,14 @@ pub fn row(tab: BrowserTab, strokes: [Stroke]) {
 pub fn figures(tab: BrowserTab) -> List<Text> { tab.texts(css(".figures dd")) }
 
 pub fn status(tab: BrowserTab) -> Text { tab.texts(css(".controls [role=status]")).join("") }
+
+// The stroke whose forecast the page shows.
+pub fn forecast(tab: BrowserTab) -> Stroke? {
+  if not tab.is_visible("This stroke would startle") { return none }
+  if tab.count(css(".phantom")) == 0 { return :hold }
+  boat = tab.name_of(css(".grip[aria-pressed=true]")).replace("Boat ", "")
+  route("{boat}:{tab.name_of(css(".aimed")).replace("Row to ", "")}")[0]
+}
 
 // The page has this game's strokes and count, and each boat and bird is in its place.
 pub fn expect_shows(tab: BrowserTab, game: Game) {

@@ -1,6 +1,5 @@
-import test_tabs { BrowserTab, css, open_tab, wait }
-import ./game { Stroke }
-import ./helpers { expect_shows, figures, row }
+import test_tabs { css, open_tab, wait }
+import ./helpers { expect_shows, figures, forecast, row }
 import ./layout { route }
 import ./reaches { reaches }
 
@@ -77,13 +76,6 @@ test "holding Enter down takes one stroke" {
   tab.key_repeat("enter")
   tab.key_up("enter")
   expect figures(tab)[0] == "1"
-}
-
-fn forecast(tab: BrowserTab) -> Stroke? {
-  if not tab.is_visible("This stroke would startle") { return none }
-  if tab.count(css(".phantom")) == 0 { return :hold }
-  boat = tab.name_of(css(".grip[aria-pressed=true]")).replace("Boat ", "")
-  route("{boat}:{tab.name_of(css(".aimed")).replace("Row to ", "")}")[0]
 }
 
 type Key = h | up | down | left | right | tab | back_tab | one | two
