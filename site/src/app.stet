@@ -18,7 +18,10 @@ var shows_ledger = false
 var shows_rules = false
 
 view Page() {
-  <main on.keydown={keys.press(event)}>
+  // A device may have both a mouse and a touch screen, so this goes by the last press.
+  var is_by_touch = false
+
+  <main on.keydown={keys.press(event)} on.pointerdown={@is_by_touch = event.touch}>
     <header>
       <h1>"Counting the River Swans"</h1>
       <p>"Pen each family between boats and bank, and hold it for one stroke."</p>
@@ -33,7 +36,7 @@ view Page() {
     <div class="heading"><Heading/></div>
     <div class="table">
       <Stage key={play.reach_index}/>
-      <Controls/>
+      <Controls is_by_touch={@is_by_touch}/>
     </div>
     <aside><Tally/><TieOrder/><Choices/></aside>
     if @shows_rules { <Rulebook on.close={@shows_rules = false}/> }

@@ -4,6 +4,21 @@ p { flex: 1 1 18rem; align-content: center; min-height: 2.1rem; font: 1.1rem/1.1
 .row { --gap: 0.4rem }
 .row button:not(.primary) { border: 1px solid var(--rule); background: var(--sheet) }
 .row button:not(.primary):enabled:hover { border-color: var(--muted-foreground) }
+.primary { position: relative; touch-action: manipulation }
+
+/* It turns gold as an aimed arrow does. The tag takes no room, so nothing moves between two taps. */
+.aimed { background: var(--gold); box-shadow: inset 0 0 0 2px var(--primary); color: var(--ink) }
+
+.aimed small {
+  position: absolute;
+  top: -0.6rem;
+  padding: 0 0.45rem;
+  border-radius: 1rem;
+  background: var(--primary);
+  color: var(--primary-foreground);
+  font-size: 0.7rem;
+  line-height: 1rem;
+}
 
 .for-touch { display: none }
 

@@ -1,26 +1,24 @@
 // The line of news and the buttons under the picture.
 import icons { Icon }
-import ./keys
 import ./play
+import ./stroke_button { StrokeButton }
 
-pub view Controls() {
+pub view Controls(is_by_touch: Bool) {
+  live awaits_tap = is_by_touch and play.aim == :hold
+
   <div class="controls">
     <p role="status"><News/></p>
     <div class="row">
-      <button
-        id={play.button_id(:hold)}
+      <StrokeButton
+        stroke={:hold}
         class="primary"
+        class.aimed={@awaits_tap}
+        aria-description={if @awaits_tap { "Tap again" }}
         disabled={play.game.is_finished()}
-        on.click={play.take_stroke(:hold)}
-        on.pointerenter={play.aim_at(:hold)}
-        on.pointerleave={play.look_away(:hold)}
-        on.focus={play.aim_at(:hold)}
-        on.blur={play.look_away(:hold)}
-        on.keydown.enter.prevent={keys.confirm(event, :hold)}
-        on.keyup.space.prevent={keys.confirm(event, :hold)}
       >
         <Icon name={icons.anchor}/>"Hold water"
-      </button>
+        if @awaits_tap { <small aria-hidden="true">"Tap again"</small> }
+      </StrokeButton>
       <button disabled={not play.can_undo} on.click={play.take_back()}>
         <Icon name={icons.undo_2}/>"Undo"
       </button>
@@ -46,7 +44,7 @@ view News() {
   } else if play.scene.news.is_empty() {
     <span class="muted for-mouse">"Drag a boat, or pick one and click an arrow."</span>
     <span class="muted for-touch">
-      "Drag a boat, or tap an arrow once to look ahead and again to row."
+      "Drag a boat, or tap an arrow or Hold water once to look ahead and again to take the stroke."
     </span>
   } else {
     "{play.scene.news}"

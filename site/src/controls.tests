@@ -66,10 +66,12 @@ test "where no bird would move, the button shows that it's waiting for a second 
   tab = open_phone()
   for name in "e4 e4 f4 f4 g4 g4".words() { tab.tap("Row to {name}") }
   expect not is_waiting(tab)
-  place = tab.bounding_box("Hold water")
+
+  // A pressed button shrinks for a moment, so it's the next one that shows whether the row moved.
+  place = tab.bounding_box("Undo")
   tab.tap("Hold water")
   expect figures(tab) == ["3", "4", "0 of 3"] and courses(tab).is_empty()
-  expect is_waiting(tab) and tab.bounding_box("Hold water") == place
+  expect is_waiting(tab) and tab.bounding_box("Undo") == place
   tab.tap("Hold water")
   expect tab.texts(css(".verdict")) == ["3 birds in 4 strokes, level with par."]
 }

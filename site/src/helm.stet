@@ -3,11 +3,11 @@
 import icons { Icon }
 import ./chart { Direction }
 import ./game { Stroke }
-import ./keys
 import ./play
 import ./pull { Point, pulled_to }
 import ./river { Boat }
 import ./square { Square }
+import ./stroke_button { StrokeButton }
 
 pub view Helm() {
   <div class="helm">
@@ -69,43 +69,22 @@ view BoatButton(index: Int, boat: Boat) {
   ></button>
 }
 
-// A finger can't hover, so its first tap only aims.
-type Press = aims | rows
-
 view Target(index: Int, boat: Boat, to: Square) {
-  var press: Press? = none
   live stroke = Stroke.row(index, to)
   live is_hinted = play.hint == :try_next(@stroke)
   live heading = Direction.all.first_where(it => boat.covers(it.turned(2).from(to)))
 
-  fn click(event: PointerEvent) {
-    match @press.take() {
-      some(:aims) => play.aim_at(@stroke)
-      // A short pull ends in a tap, on the arrow that has just appeared under the finger.
-      none if event.touch => {}
-      else => play.take_stroke(@stroke)
-    }
-  }
-
-  <button
-    id={play.button_id(@stroke)}
+  <StrokeButton
+    stroke={@stroke}
     class="plain target"
     aria-label="Row to {to.name()}"
     style.grid-column-start={to.x + 1}
     style.grid-row-start={to.y + 1}
     class.hinted={@is_hinted}
     class.aimed={play.aim == @stroke}
-    on.pointerdown={@press = if event.touch and play.aim != @stroke { :aims } else { :rows }}
-    on.pointerenter={if not event.touch { play.aim_at(@stroke) }}
-    on.pointerleave={if not event.touch { play.look_away(@stroke) }}
-    on.focus={play.aim_at(@stroke)}
-    on.blur={play.look_away(@stroke)}
-    on.click={click(event)}
-    on.keydown.enter.prevent={keys.confirm(event, @stroke)}
-    on.keyup.space.prevent={keys.confirm(event, @stroke)}
   >
     if @heading is some(heading) {
       <span style.rotate="{heading.degrees}deg"><Icon name={icons.arrow_right}/></span>
     }
-  </button>
+  </StrokeButton>
 }

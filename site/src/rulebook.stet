@@ -26,6 +26,9 @@ view Strokes() {
   <p>
     "Row either end of a boat into a free square beside it, and the other end follows. Or hold water, and keep every boat still. Either costs one stroke."
   </p>
+  <p>
+    "With a finger, tap an arrow or Hold water once to look ahead, which is free, and again to take the stroke."
+  </p>
   <h3>"Then the birds move"</h3>
   <ol>
     <li>
