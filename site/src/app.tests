@@ -1,6 +1,7 @@
-import test_tabs { css, open_tab, wait }
-import ./helpers { figures, row, status }
+import test_tabs { BoundingBox, BrowserTab, css, open_tab, wait }
+import ./helpers { button_for, figures, open_phone, row, status }
 import ./layout { route }
+import ./reaches { reaches }
 
 with test_tabs
 
@@ -94,4 +95,39 @@ test "partway through a reach, only the penned family is marked as counted" {
   // The pen is e5, f5, e6 and f6, so its outline bends at these four corners.
   pen = tab.attribute(css(".pen"), "d") else panic("the pen has no outline")
   expect ["Q400 400", "Q600 400", "Q600 600", "Q400 600"].all(corner => pen.contains(corner))
+}
+
+fn is_on_screen(box: BoundingBox, width: Int, height: Int) -> Bool {
+  0.0 <= box.x <= F64(width) - box.width and 0.0 <= box.y <= F64(height) - box.height
+}
+
+// The page hasn't scrolled, and shows all of the river, the news, the buttons and the figures.
+fn expect_playable(tab: BrowserTab, width: Int, height: Int) {
+  boxes = tab.bounding_boxes(css("h1, .stage, .controls p, .controls .row button, .figures"))
+  expect boxes.size == 8
+  for i, box in boxes {
+    expect is_on_screen(box, width, height)
+    expect not boxes[..i].any(other => other.overlaps(box))
+  }
+
+  expect boxes[1].width * 100.0 / 1080.0 >= 30.0  // The width of a square.
+  expect not tab.overflows_horizontally(css("html, .controls button, .figures"))
+}
+
+test "on a phone held sideways, Abingdon is rowed from first to last without scrolling" {
+  set_time_limit(180s)
+  (width, height) = each((844, 390), (667, 375))
+  tab = open_phone(width, height)
+  tab.tap("Reach 12, Abingdon")
+  for stroke in reaches[11].best_route() {
+    if stroke is :row(boat, _) { tab.tap("Boat {boat + 1}") }
+    for _ in 0..2 {
+      tab.tap(button_for(stroke))
+      expect_playable(tab, width, height)
+    }
+  }
+
+  wait(2s)
+  expect tab.texts(css(".verdict")) == ["8 birds in 9 strokes, level with par."]
+  expect tab.bounding_boxes(css(".result button")).count(it => is_on_screen(it, width, height)) == 2
 }

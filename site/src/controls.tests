@@ -1,7 +1,7 @@
 import random
 import test_tabs { BrowserTab, css, open_tab }
 import ./game { Game, Stroke }
-import ./helpers { after_strokes, expect_shows, figures, forecast, open_phone, status }
+import ./helpers { after_strokes, button_for, expect_shows, figures, forecast, open_phone, status }
 import ./hints { hint_for }
 import ./reaches { reaches }
 
@@ -82,11 +82,6 @@ test "the help for touch and the rulebook say that Hold water takes two taps" {
   expect status(tab).contains(advice)
   tab.tap("How to play")
   expect tab.has_text(css("dialog"), advice)
-}
-
-fn button_for(stroke: Stroke) -> Text {
-  :row(_, to) = stroke else return "Hold water"
-  "Row to {to.name()}"
 }
 
 type Tap = hold | arrow | whatever_is_forecast | boat | hint | undo | restart | away_and_back

@@ -35,16 +35,16 @@ pub fn open_phone(width: Int = 360, height: Int = 740) -> BrowserTab {
   tab
 }
 
+pub fn button_for(stroke: Stroke) -> Text {
+  :row(_, to) = stroke else return "Hold water"
+  "Row to {to.name()}"
+}
+
 // Takes strokes on the page, by the buttons that a player would press.
 pub fn row(tab: BrowserTab, strokes: [Stroke]) {
   for stroke in strokes {
-    match stroke {
-      :hold => tab.click("Hold water")
-      :row(boat, to) => {
-        tab.click("Boat {boat + 1}")
-        tab.click("Row to {to.name()}")
-      }
-    }
+    if stroke is :row(boat, _) { tab.click("Boat {boat + 1}") }
+    tab.click(button_for(stroke))
   }
 }
 
