@@ -131,3 +131,25 @@ test "on a phone held sideways, Abingdon is rowed from first to last without scr
   expect tab.texts(css(".verdict")) == ["8 birds in 9 strokes, level with par."]
   expect tab.bounding_boxes(css(".result button")).count(it => is_on_screen(it, width, height)) == 2
 }
+
+test "every phone held sideways shows all that's needed to row, whatever the news" {
+  set_time_limit(180s)
+  tab = open_phone()
+  tab.tap("Reach 12, Abingdon")
+
+  // The last is the longest news that a search of random games found. It's of all three families.
+  (strokes, asks_for_hint, news) = each(
+    ("", false, "Drag a boat"),
+    ("hold hold", true, "Take back 2 strokes"),
+    ("1:c4 2:g4 3:h3 1:b5 2:f4 2:f3 2:e3 2:e4 hold 3:h2 3:i3", false, "Clover family has 11"),
+  )
+  row(tab, route(strokes))
+  if asks_for_hint { tab.tap("Hint") }
+  expect status(tab).contains(news)
+  for width in [640, 667, 740, 844, 896, 956] {
+    for height in [330, 360, 375, 390, 440] {
+      tab.resize(width, height)
+      expect_playable(tab, width, height)
+    }
+  }
+}
