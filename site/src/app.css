@@ -26,3 +26,28 @@ aside { grid-area: aside; display: grid; align-content: start; gap: 0.75rem }
   main { grid-template: "header" "journey" "heading" "table" "aside" / minmax(0, 44rem); padding-inline: 0.6rem }
   header p { display: none }
 }
+
+/* A phone held sideways has the figures, the buttons and the news beside the picture, and the rest
+   below it. The news comes last so that it can't move a button. At 20.5rem, a square is 30 pixels. */
+@media (35.5rem <= width < 64rem) and (height < 30rem) {
+  main {
+    grid-template:
+      "header header" auto
+      "journey journey" auto
+      "stage figures" auto
+      "stage controls" 1fr
+      "heading heading" auto / minmax(20.5rem, calc((100svh - 5.75rem) * 1080 / 700)) minmax(13rem, 20rem);
+    gap: 0.4rem 0.7rem;
+    padding: 0 0.6rem 0.8rem;
+  }
+
+  header { align-items: center }
+  header p { display: none }
+  .table, aside { display: contents }
+  .stage { grid-area: stage; align-self: start }
+  aside > :global(*) { grid-column: 1 / -1 }
+  aside > :global(.figures) { grid-area: figures; padding: 0; border: none }
+  .table :global(.controls) { grid-area: controls; flex-flow: column-reverse; align-items: stretch; margin: 0 }
+  .table :global(.controls .row) { flex: none; display: grid; grid-template-columns: auto auto }
+  .table :global(.controls p) { flex: auto; align-content: start; font-size: 0.95rem }
+}
