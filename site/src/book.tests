@@ -1,13 +1,16 @@
 import test_tabs { css, open_tab, wait }
-import ./helpers { figures, row }
+import ./helpers { figures, open_with_saved, row }
 import ./layout { route }
 
 with test_tabs
+
+const notice = "Some saved results couldn't be used, and were left out."
 
 test "an empty ledger says so" {
   tab = open_tab("/")
   tab.click("Ledger")
   expect tab.is_visible("Nothing is entered yet. Count a reach, and it will appear here.")
+  expect not tab.is_visible(notice)
   expect tab.texts(css("tbody tr:nth-child(3) td span"))
     == ["Penton Hook", "1", "2", "", "6", "not counted"]
 
@@ -111,4 +114,39 @@ test "on a phone, the ledger's figures stay under their own headings" {
   expect not tab.overflows_horizontally(css("dialog div:has(> table)"))
   expect tab.texts(css("thead th")) == ["Reach", "Strokes", "Par", "Result"]
   expect tab.texts(css("tbody tr:first-child td span")) == ["Sunbury", "6", "4", "2 over par"]
+}
+
+test "a result that can't be read is left out with a notice, until the next finish" {
+  tab = open_with_saved("ledger", `{"best":{"Sunbury":5,"Shepperton":5,"Windsor":"eight"}}`)
+  tab.click("Ledger")
+  expect tab.is_visible("2 of 12 reaches counted") and tab.is_visible(notice)
+  expect tab.texts(css(".total"))
+    == ["4 adults and 3 cygnets, counted in 10 strokes against a par of 9: 1 over par."]
+
+  for label in ["Close", "Reach 3, Penton Hook"] { tab.click(label) }
+  row(tab, reaches[2].best_route())
+  expect tab.stored(:local, "ledger") == `{"best":{"Sunbury":5,"Shepperton":5,"Penton Hook":6}}`
+  tab.reload()
+  tab.click("Ledger")
+  expect not tab.is_visible(notice)
+  expect tab.texts(css(".total"))
+    == ["5 adults and 5 cygnets, counted in 16 strokes against a par of 15: 1 over par."]
+}
+
+test "a ledger that can't be read at all is empty, with a notice" {
+  tab = open_with_saved("ledger", each(`{"best":`, `{"best":[5]}`, "null", "[]", ""))
+  tab.click("Ledger")
+  expect tab.is_visible("Nothing is entered yet. Count a reach, and it will appear here.")
+  expect tab.is_visible(notice)
+}
+
+test "any finish ends the notice in every tab, even one that's no new best" {
+  rower = open_with_saved("ledger", each(`{"best":{"Sunbury":4,"Windsor":"eight"}}`, `{"best":`))
+  reader = open_tab("/")
+  reader.click("Ledger")
+  row(rower, route("1:e4 1:f4 1:g4"))
+  expect reader.is_visible(notice)
+  for label in ["Hold water", "Ledger"] { rower.click(label) }
+  expect not rower.is_visible(notice) and not reader.is_visible(notice)
+  expect rower.stored(:local, "ledger") == `{"best":{"Sunbury":4}}`
 }

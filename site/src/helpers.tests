@@ -35,6 +35,13 @@ pub fn open_phone(width: Int = 360, height: Int = 740) -> BrowserTab {
   tab
 }
 
+pub fn open_with_saved(key: Str, text: Str) -> BrowserTab {
+  tab = open_blank_tab()
+  tab.store(:local, key, text)
+  tab.visit("/")
+  tab
+}
+
 pub fn button_for(stroke: Stroke) -> Text {
   :row(_, to) = stroke else return "Hold water"
   "Row to {to.name()}"

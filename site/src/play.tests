@@ -1,6 +1,6 @@
 import test_tabs { css, open_tab }
 import ./game { Game }
-import ./helpers { after_strokes, expect_shows, figures, row }
+import ./helpers { after_strokes, expect_shows, figures, open_with_saved, row }
 import ./layout { route }
 
 with test_tabs
@@ -54,6 +54,16 @@ test "saved strokes are played only as far as they make sense, and never to a fi
   tab.store(:local, "logbook", `{"strokes":{"Sunbury":[{"row":[0,{"x":4,"y":3}]},` + rest + "]}}")
   tab.reload()
   expect figures(tab) == [strokes, "4", "0 of 3"]
+}
+
+test "an attempt that can't be read starts only its own reach afresh" {
+  saved = `{"strokes":{"Sunbury":[{"row":[0,{"x":4,"y":3}]}],"Windsor":["capsize"]}}`
+  tab = open_with_saved("logbook", saved)
+  expect figures(tab)[0] == "1" and tab.attribute("Boat 1", "aria-description") == "From d4 to e4"
+  tab.click("Reach 5, Windsor")
+  expect figures(tab)[0] == "0"
+  tab.click("Ledger")
+  expect not tab.has_text(css("dialog"), "left out")
 }
 
 test "with no room to save, the player is told, and an attempt lasts as long as the page" {
