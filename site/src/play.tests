@@ -1,4 +1,5 @@
-import test_tabs { css, open_tab }
+import random
+import test_tabs { BrowserTab, css, open_blank_tab, open_tab }
 import ./game { Game }
 import ./helpers { after_strokes, expect_shows, figures, open_with_saved, row }
 import ./layout { route }
@@ -118,4 +119,67 @@ test "only a stroke, Undo or Restart changes the attempt at a reach" (steps: Ste
 
     expect_shows(tab, games[here])
   }
+}
+
+type Damage = word | null | negative | fraction | huge | object | bad_stroke | deep | twice
+type Entry = missing | sound | damaged(Damage)
+
+// The entries of the first few reaches, as a JSON object.
+fn written(entries: [Entry], sound: Str) -> Text {
+  var members = List<Text>()
+  for i, entry in entries {
+    name = `"` + reaches[i].name + `":`
+    value: Text = match entry {
+      :missing => continue
+      :sound => sound
+      :damaged(:word) => `"eight\ud800"`
+      :damaged(:null) => "null"
+      :damaged(:negative) => "-8"
+      :damaged(:fraction) => "8.5"
+      :damaged(:huge) => "1e999"
+      :damaged(:object) => `{"a":8,"a":8}`
+      :damaged(:bad_stroke) => `["hold",{"row":[0,{"x":100,"y":3}]}]`
+      :damaged(:deep) => "[".repeat(500) + "]".repeat(500)
+      :damaged(:twice) => "{sound},{name}{sound}"
+    }
+
+    members.push(name + value)
+  }
+
+  `{` + members.join(",") + `}`
+}
+
+// A finish needs Chromium, so each kind of damage gets one run, at reaches that are drawn for it.
+test "no damage to a reach's entry touches another's, as it's read or at the next save" {
+  set_time_limit(180s)
+  kind = each(0..Damage.all.size)
+  var rng = random.new(kind)
+  var results = [Entry.damaged(Damage.all[kind]), :sound, :sound, :missing]
+  var attempts = copy results
+  rng.shuffle(edit results)
+  rng.shuffle(edit attempts)
+
+  tab = open_blank_tab()
+  tab.store(:local, "ledger", `{"best":` + written(results, "8") + `}`)
+  tab.store(:local, "logbook", `{"strokes":` + written(attempts, `["hold"]`) + `}`)
+  tab.visit("/")
+  var bests: List<Text> = results.map(it => if it == :sound { "8" } else { "" })
+  expect_ledger(tab, bests, has_notice: true)
+
+  // Finishing Sunbury saves both the ledger and the logbook.
+  for key in "right enter right enter right enter w".words() { tab.press(key) }
+  tab.reload()
+  bests[0] = if attempts[0] == :sound { "5" } else { "4" }
+  expect_ledger(tab, bests, has_notice: false)
+  for i in 1..attempts.size {
+    tab.click("Reach {i + 1}, {reaches[i].name}")
+    expect figures(tab)[0] == if attempts[i] == :sound { "1" } else { "0" }
+  }
+}
+
+fn expect_ledger(tab: BrowserTab, bests: [Text], has_notice: Bool) {
+  tab.click("Ledger")
+  expect tab.texts(css("tbody td:nth-child(4) span"))[..bests.size] == bests
+  expect tab.has_text(css("dialog"), "left out") == has_notice
+  tab.click("Close")
 }
