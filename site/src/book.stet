@@ -52,6 +52,9 @@ pub view Book(on.close) {
       <button on.click={on.close()}>"Close"</button>
     </header>
     <p class="total">{@totals.verdict()}</p>
+    if play.is_ledger_damaged {
+      <p class="alert warning">"Some saved results couldn't be used, and were left out."</p>
+    }
     <data_table.Table table={@table} label="Strokes against par" cards={false}>
       view cell(line, field) {
         <span

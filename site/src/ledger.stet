@@ -3,21 +3,45 @@ import json { Json }
 import ./attempt { Attempt }
 import ./commentary { against_par }
 import ./reaches { Reach, reaches }
+import ./salvage
 
-pub type Ledger { best: Map<Text, u32> = Map() }
-pub Ledger is Json
+pub type Ledger {
+  best: Map<Text, u32> = Map(),
+  // Whether this is only the sound part of what's saved. Entering a finish clears it, so it's never
+  // saved itself. But it has to be in the JSON, since a slot only saves when that has changed.
+  pub readonly is_salvaged: Bool = false,
+}
+
+pub Ledger is Json { omits_defaults = true }
 
 pub fn Ledger.new() -> Ledger { Ledger {} }
 
+pub fn Ledger.from_text(text: Str) -> Ledger? {
+  json.try_decode<Ledger>(text) else Ledger.salvaged(try salvage.entries<u32>(text, "best"))
+}
+
+fn Ledger.salvaged(saved: Map<Text, u32?>) -> Ledger {
+  claim every name: Text { result.strokes_at(name) == (saved.get(name) else none) }
+  claim result.is_salvaged
+
+  var ledger = Ledger { is_salvaged: true }
+  for name, entry in saved {
+    if entry is some(strokes) { ledger.record(name, strokes) }
+  }
+
+  ledger
+}
+
 pub fn Ledger.strokes_at(self, reach: Str) -> u32? { @best.get(reach) }
 
-// This is the only way for other files to write in a ledger.
+// This is the only way for other files to change a ledger.
 pub fn Ledger.enter(edit self, attempt: Attempt) {
   spec game = attempt.scene.game
   spec name = attempt.reach.name
   claim if every bird in 0..game.river.birds.size { game.counted.has(bird) } {
     @strokes_at(name) is some(best)
       and best == min(game.strokes.size, old @strokes_at(name) else game.strokes.size)
+      and not @is_salvaged
   } else {
     identical(self, old self)
   }
@@ -28,6 +52,7 @@ pub fn Ledger.enter(edit self, attempt: Attempt) {
 
   if attempt.scene.game.is_finished() {
     @record(attempt.reach.name, u32(attempt.scene.game.strokes.size))
+    @is_salvaged = false
   }
 }
 

@@ -3,11 +3,28 @@ import json { Json }
 import ./attempt { Attempt }
 import ./game { Game, Stroke }
 import ./reaches { Reach }
+import ./salvage
 
 pub type Logbook { strokes: Map<Text, List<Stroke>> = Map() }
 pub Logbook is Json
 
 pub fn Logbook.new() -> Logbook { Logbook {} }
+
+pub fn Logbook.from_text(text: Str) -> Logbook? {
+  json.try_decode<Logbook>(text)
+    else Logbook.salvaged(try salvage.entries<List<Stroke>>(text, "strokes"))
+}
+
+fn Logbook.salvaged(saved: Map<Text, List<Stroke>?>) -> Logbook {
+  claim every name: Text { result.strokes.get(name) == (saved.get(name) else none) }
+
+  var logbook = Logbook()
+  for name, entry in saved {
+    if entry is some(strokes) { logbook.strokes[name] = strokes }
+  }
+
+  logbook
+}
 
 fn Logbook.strokes_at(self, reach: Str) -> List<Stroke> { @strokes.get(reach) else [] }
 

@@ -8,8 +8,8 @@ import ./ledger { Ledger }
 import ./logbook { Logbook }
 import ./reaches { reaches }
 
-live saved_ledger = storage.slot("ledger", Ledger())
-live saved_logbook = storage.slot("logbook", Logbook())
+live saved_ledger = storage.slot("ledger", Ledger(), from_text: Ledger.from_text)
+live saved_logbook = storage.slot("logbook", Logbook(), from_text: Logbook.from_text)
 
 // This is only read as the page opens, so that another tab can't change the reach under the player.
 live last_visited = storage.slot("reach", "")
@@ -26,6 +26,7 @@ pub var hint: Hint? = none
 var history = undo.History<Attempt>.new()
 
 pub live ledger = @saved_ledger.value
+pub live is_ledger_damaged = @saved_ledger.is_unreadable or @ledger.is_salvaged
 pub live reach = @attempt.reach
 pub live reach_index: Int = reaches.find(@reach) else panic("no such reach")
 pub live scene = @attempt.scene
