@@ -150,3 +150,25 @@ test "any finish ends the notice in every tab, even one that's no new best" {
   expect not rower.is_visible(notice) and not reader.is_visible(notice)
   expect rower.stored(:local, "ledger") == `{"best":{"Sunbury":4}}`
 }
+
+test "a saved best that's below par is left out, and a real finish takes its place" {
+  tab = open_with_saved("ledger", `{"best":{"Sunbury":` + each("3", "0") + `,"Shepperton":6}}`)
+  expect tab.texts(css("nav .done b")) == ["2"] and tab.count(css("nav .at-par")) == 0
+  tab.click("Ledger")
+  sunbury = css("tbody tr:first-child td span")
+  expect tab.texts(sunbury)[3..] == ["", "4", "not counted"] and tab.is_visible(notice)
+  expect tab.texts(css(".total"))
+    == ["2 adults and 2 cygnets, counted in 6 strokes against a par of 5: 1 over par."]
+
+  tab.click("Close")
+  row(tab, route("hold 1:e4 1:f4 1:g4 hold"))
+  tab.click("Ledger")
+  expect tab.texts(sunbury)[3..] == ["5", "4", "1 over par"] and not tab.is_visible(notice)
+}
+
+test "a saved best that's level with par is believed" {
+  tab = open_with_saved("ledger", `{"best":{"Sunbury":4,"Shepperton":6}}`)
+  tab.click("Ledger")
+  expect tab.texts(css("tbody tr:first-child td span"))[3..] == ["4", "4", "level with par"]
+  expect not tab.is_visible(notice)
+}
