@@ -11,6 +11,10 @@ pub type Ledger {
   // saved itself. But it has to be in the JSON, since a slot only saves when that has changed.
   pub readonly is_salvaged: Bool = false,
 }
+  // No reach is ever under par. Saved text that breaks this can't be read whole.
+  claim every reach in reaches {
+    if @best.get(reach.name) is some(strokes) { strokes >= reach.par() }
+  }
 
 pub Ledger is Json { omits_defaults = true }
 
@@ -94,6 +98,7 @@ pub fn Ledger.totals(self) -> Totals {
   claim result.cygnets == reaches.sum(it => if @best.has(it.name) { it.cygnets() } else { 0 })
   claim result.par == reaches.sum(it => if @best.has(it.name) { it.par() } else { 0 })
   claim result.strokes == reaches.sum(it => Int(@best.get(it.name) else 0))
+  claim result.strokes >= result.par
 
   finished = @finished()
   Totals {
