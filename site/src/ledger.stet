@@ -25,15 +25,30 @@ pub fn Ledger.from_text(text: Str) -> Ledger? {
 }
 
 fn Ledger.salvaged(saved: Map<Text, u32?>) -> Ledger {
-  claim every name: Text { result.strokes_at(name) == (saved.get(name) else none) }
+  // Whether an entry is kept depends on no other.
+  claim every name: Text {
+    if saved.get(name) is some(some(strokes)) and is_possible(name, strokes) {
+      result.strokes_at(name) == strokes
+    } else {
+      result.strokes_at(name) is none
+    }
+  }
+
   claim result.is_salvaged
 
   var ledger = Ledger { is_salvaged: true }
   for name, entry in saved {
-    if entry is some(strokes) { ledger.record(name, strokes) }
+    if entry is some(strokes) and is_possible(name, strokes) { ledger.record(name, strokes) }
   }
 
   ledger
+}
+
+// A name that no reach has may be from another version, so it has no par to be held to.
+fn is_possible(name: Str, strokes: u32) -> Bool {
+  claim result == not any reach in reaches { reach.name == name and strokes < reach.par() }
+
+  reaches.all(reach => reach.name != name or strokes >= reach.par())
 }
 
 pub fn Ledger.strokes_at(self, reach: Str) -> u32? { @best.get(reach) }
@@ -55,12 +70,14 @@ pub fn Ledger.enter(edit self, attempt: Attempt) {
   }
 
   if attempt.scene.game.is_finished() {
+    // allow(slow-guard): that par can't be beaten is only tested, and there are just twelve reaches.
     @record(attempt.reach.name, u32(attempt.scene.game.strokes.size))
     @is_salvaged = false
   }
 }
 
 fn Ledger.record(edit self, reach: Str, strokes: u32) {
+  require is_possible(reach, strokes)
   claim @strokes_at(reach) == min(strokes, old @strokes_at(reach) else strokes)
   claim every other: Text {
     other == reach or @strokes_at(other) == old @strokes_at(other)
@@ -101,11 +118,16 @@ pub fn Ledger.totals(self) -> Totals {
   claim result.strokes >= result.par
 
   finished = @finished()
+  proof filter_sum(reaches, it => @best.has(it.name), it => it.adults())
+  proof filter_sum(reaches, it => @best.has(it.name), it => it.cygnets())
+  proof filter_sum(reaches, it => @best.has(it.name), it => it.par())
+  proof filter_sum(reaches, it => @best.has(it.name), it => Int(@best.get(it.name) else 0))
+  proof sum_le(finished, reach => reach.par(), reach => Int(@best.get(reach.name) else 0))
   Totals {
     reaches: finished.size,
     adults: finished.sum(reach => reach.adults()),
     cygnets: finished.sum(reach => reach.cygnets()),
-    strokes: finished.sum(reach => Int(@strokes_at(reach.name) else 0)),
+    strokes: finished.sum(reach => Int(@best.get(reach.name) else 0)),
     par: finished.sum(reach => reach.par()),
   }
 }

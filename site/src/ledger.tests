@@ -30,3 +30,12 @@ test "an attempt is entered under its own reach, and only once it's finished" {
   ledger.enter(attempt)
   expect ledger.best.keys() == ["Shepperton"] and ledger.strokes_at("Shepperton") == 5
 }
+
+test "at every reach, a saved best is believed from par up, and an unknown reach is kept" {
+  reach = reaches[each(0..reaches.size)]
+  over = each(-1, 0, 1, 1_000_000)
+  best = Map.of_pairs([(reach.name, reach.par() + over), ("Atlantis", 1)])
+  ledger = Ledger.from_text(json.fill(`{"best": ?}`, best)) else panic("nothing was read")
+  expect ledger.strokes_at(reach.name) == if over < 0 { none } else { u32(reach.par() + over) }
+  expect ledger.is_salvaged == (over < 0) and ledger.strokes_at("Atlantis") == 1
+}

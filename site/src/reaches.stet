@@ -16,7 +16,8 @@ pub fn Reach.start(self) -> Game { Game(layout.lay_out(@chart, @boats, @birds)) 
 
 pub fn Reach.best_route(self) -> List<Stroke> { layout.route(@route) }
 
-pub fn Reach.par(self) -> Int { @best_route().size }
+// This counts the strokes without reading them, so it can't panic, and Ledger's claim can use it.
+pub fn Reach.par(self) -> Int { @route.words().list().size }
 
 pub fn Reach.adults(self) -> Int { @start().river.birds.count(bird => bird.is_adult) }
 

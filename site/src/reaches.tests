@@ -10,7 +10,7 @@ test "each reach's route counts every bird, on its last stroke" {
     game.play(stroke)
   }
 
-  expect game.is_finished()
+  expect game.is_finished() and game.strokes.size == reach.par()
 }
 
 test "no family starts in a pen" {
