@@ -4,6 +4,10 @@ import ./square { Square }
 pub const columns = 10
 pub const rows = 6
 
+// Row by row, from a1.
+pub const all_squares: List<Square> =
+  List.filled_by(rows * columns, i => Square { x: i % columns, y: i / columns })
+
 pub table Direction | dx: Int | dy: Int | degrees: Int {
   right             | 1       | 0       | 0
   down              | 0       | 1       | 90
@@ -30,6 +34,8 @@ pub fn Chart.new(picture: Str) -> Chart {
   Chart { grounds: lines.flat_map(line => line.bytes.map(ground_for)) }
 }
 
+pub fn Chart.from_grounds(take grounds: List<Ground>) -> Chart { Chart { grounds } }
+
 fn ground_for(mark: u8) -> Ground {
   match mark {
     '#' => :bank
@@ -49,10 +55,7 @@ pub fn Chart.at(self, square: Square) -> Ground {
 
 pub fn Chart.is_water(self, square: Square) -> Bool { @at(square) is :still | :current(_) }
 
-pub fn Chart.water(self) -> List<Square> {
-  squares = List.filled_by(rows * columns, i => Square { x: i % columns, y: i / columns })
-  squares.filter(square => @is_water(square))
-}
+pub fn Chart.water(self) -> List<Square> { all_squares.filter(square => @is_water(square)) }
 
 // Where the current leads from a square, if there's one there.
 pub fn Chart.downstream_of(self, square: Square) -> Square? {

@@ -1,7 +1,11 @@
 // Charts and steps that several files' tests use.
 import test_tabs { BrowserTab, css, open_blank_tab }
+import ./draft { Draft }
 import ./game { Game, Stroke }
 import ./layout { route }
+import ./plan { Tool }
+import ./reaches { reaches }
+import ./square { square }
 
 pub const pond = """
   ..........
@@ -82,4 +86,14 @@ pub fn expect_shows(tab: BrowserTab, game: Game) {
     expect tab.attribute("Boat {i + 1}", "aria-description")
       == "From {boat.stern.name()} to {boat.bow.name()}"
   }
+}
+
+// A draft of Sunbury, after each tool is used on the squares that are named with it.
+pub fn drafted(edits: [(Tool, Str)]) -> Draft {
+  var draft = Draft(reaches[0].start().river)
+  for (tool, places) in edits {
+    for place in places.words() { expect draft.apply(tool, square(place)) is none }
+  }
+
+  draft
 }
