@@ -2,17 +2,27 @@ import icons { Icon }
 import ./board { Board }
 import ./choices { Choices, TieOrder }
 import ./controls { Controls }
+import ./desk
+import ./editor { Squares, Toolbox }
 import ./helm { Helm }
 import ./book { Book }
 import ./journey { Journey }
 import ./keys
 import ./play
 import ./rulebook { Rulebook }
-import ./tally { Heading, Result, Tally }
+import ./tally { DraftHeading, Heading, Result, Tally }
 
 // Whatever the player does, the ledger is only written for a finished attempt.
 claim before play.enter_in_ledger(attempt) { attempt.scene.game.is_finished() }
-claim never uses Storage.set except [play.enter_in_ledger, play.log_attempt, play.remember_reach]
+
+claim never uses Storage.set except [
+  play.enter_in_ledger,
+  play.log_attempt,
+  play.remember_reach,
+  desk.open,
+  desk.close,
+  desk.save,
+]
 
 var shows_ledger = false
 var shows_rules = false
@@ -31,14 +41,23 @@ view Page() {
       <button class="ghost" on.click={@shows_ledger = true}>
         <Icon name={icons.book_open}/>"Ledger"
       </button>
+      <button class="ghost" on.click={play.chart()}>
+        <Icon name={icons.pencil_ruler}/>"Chart a reach"
+      </button>
     </header>
     <Journey/>
-    <div class="heading"><Heading/></div>
-    <div class="table">
-      <Stage key={play.reach_index}/>
-      <Controls is_by_touch={@is_by_touch}/>
-    </div>
-    <aside><Tally/><TieOrder/><Choices/></aside>
+    if desk.shown is some(draft) {
+      <div class="heading"><DraftHeading/></div>
+      <div class="table"><div class="stage"><Squares plan={draft.plan}/></div></div>
+      <aside><Toolbox name={draft.name}/></aside>
+    } else {
+      <div class="heading"><Heading/></div>
+      <div class="table">
+        <Stage key={play.reach_index}/>
+        <Controls is_by_touch={@is_by_touch}/>
+      </div>
+      <aside><Tally/><TieOrder/><Choices/></aside>
+    }
     if @shows_rules { <Rulebook on.close={@shows_rules = false}/> }
     if @shows_ledger { <Book on.close={@shows_ledger = false}/> }
   </main>

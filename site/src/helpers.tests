@@ -62,7 +62,9 @@ pub fn row(tab: BrowserTab, strokes: [Stroke]) {
 // The strokes, the par and the birds counted.
 pub fn figures(tab: BrowserTab) -> List<Text> { tab.texts(css(".figures dd")) }
 
-pub fn status(tab: BrowserTab) -> Text { tab.texts(css(".controls [role=status]")).join("") }
+pub fn status(tab: BrowserTab) -> Text {
+  tab.texts(css(":is(.controls, .toolbox) [role=status]")).join("")
+}
 
 // The stroke whose forecast the page shows.
 pub fn forecast(tab: BrowserTab) -> Stroke? {
@@ -96,4 +98,15 @@ pub fn drafted(edits: [(Tool, Str)]) -> Draft {
   }
 
   draft
+}
+
+// Picks a tool for charting, and presses each of the squares that are named.
+pub fn put(tab: BrowserTab, tool: Str, places: Str) {
+  tab.click(tool)
+  for place in places.words() { tab.click(place) }
+}
+
+// `label` is as in "Swan A1 at f5".
+pub fn has_bird(tab: BrowserTab, label: Str) -> Bool {
+  tab.count(css(".bird[aria-label='{label}']")) == 1
 }

@@ -1,5 +1,6 @@
 // The map of the voyage, with a button for each reach.
 import ./commentary { against_par }
+import ./desk
 import ./play
 import ./reaches { reaches }
 
@@ -10,14 +11,15 @@ pub view Journey() {
     </svg>
     for i, reach in reaches key i {
       best = play.ledger.strokes_at(reach.name)
+      is_on_show = i == play.reach_index and desk.shown is none
       <button
         class="plain"
         class.done={best is not none}
         class.at-par={best is some(strokes) and strokes <= reach.par()}
         aria-label="Reach {i + 1}, {reach.name}"
         aria-description={best.map(strokes => "Counted, {against_par(strokes, reach.par())}")}
-        aria-current={if i == play.reach_index { "step" }}
-        on.click={if i != play.reach_index { play.visit(i) }}
+        aria-current={if is_on_show { "step" }}
+        on.click={if not is_on_show { play.visit(i) }}
       >
         <b>"{i + 1}"</b>
         <span>{reach.name}</span>

@@ -1,6 +1,7 @@
 // The keyboard.
 import widgets/shortcuts { Command }
 import ./chart { Direction }
+import ./desk
 import ./game { Stroke }
 import ./play
 
@@ -20,9 +21,31 @@ pub live commands: List<Command<Order>> = [
   Command { id: :hint, label: "Hint", keys: "h" },
 ]
 
+type ChartingOrder = move(Direction) | take_back
+
+const charting_commands: List<Command<ChartingOrder>> = [
+  Command { id: :move(:left), label: "Go left", keys: "left" },
+  Command { id: :move(:right), label: "Go right", keys: "right" },
+  Command { id: :move(:up), label: "Go up", keys: "up" },
+  Command { id: :move(:down), label: "Go down", keys: "down" },
+  Command { id: :take_back, label: "Undo", keys: "z" },
+]
+
 var listener = shortcuts.Listener()
 
 pub fn press(event: KeyEvent) {
+  if desk.shown is none { press_to_row(event) } else { press_to_chart(event) }
+}
+
+fn press_to_chart(event: KeyEvent) {
+  order = @listener.press(event, charting_commands) else return
+  match order {
+    :move(direction) => desk.move_cursor(direction)
+    :take_back => desk.take_back()
+  }
+}
+
+fn press_to_row(event: KeyEvent) {
   order = @listener.press(event, @commands) else return
   match order {
     :choose(boat) => play.choose_boat(boat)

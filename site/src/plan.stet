@@ -10,23 +10,33 @@ pub const most_adults = 2
 pub const most_cygnets = 4
 
 // The grounds that a player can give a square.
-pub table Surface | title: Str | ground: Ground {
-  bank | "Bank" | :bank
-  still | "Still water" | :still
-  left | "Current left" | :current(:left)
-  up | "Current up" | :current(:up)
-  down | "Current down" | :current(:down)
+pub table Surface | title: Str     | ground: Ground {
+  bank            | "Bank"         | :bank
+  still           | "Still water"  | :still
+  left            | "Current left" | :current(:left)
+  up              | "Current up"   | :current(:up)
+  down            | "Current down" | :current(:down)
 }
 
-pub Surface is Json { bank as "#"; still as "."; left as "<"; up as "^"; down as "v" }
+pub Surface is Json {
+  bank as "#"
+  still as "."
+  left as "<"
+  up as "^"
+  down as "v"
+}
 
 // Where a boat lies, whichever way it faces. `corner` is its left or upper end.
 pub data Berth { corner: Square, is_upright: Bool }
   where 0 <= corner.x < columns and 0 <= corner.y < rows
+
 pub Berth is Json
 
 pub fn Berth.boat(self) -> Boat {
-  Boat { stern: @corner, bow: if @is_upright { @corner.shifted(0, 1) } else { @corner.shifted(1, 0) } }
+  Boat {
+    stern: @corner,
+    bow: if @is_upright { @corner.shifted(0, 1) } else { @corner.shifted(1, 0) },
+  }
 }
 
 fn berth_of(boat: Boat) -> Berth {
@@ -43,6 +53,7 @@ pub Brood is Json
 // There's a surface for each of `all_squares`, and a brood for each of `Family.all`.
 pub data Plan { surfaces: List<Surface>, boats: List<Berth>, broods: List<Brood> }
   where surfaces.size == rows * columns and broods.size == 3
+
 pub Plan is Json
 
 pub fn Plan.new(river: River) -> Plan {

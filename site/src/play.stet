@@ -2,10 +2,12 @@
 import storage
 import extra/undo
 import ./attempt { Attempt }
+import ./desk
 import ./game { Stroke }
 import ./hints { Hint, hint_for }
 import ./ledger { Ledger }
 import ./logbook { Logbook }
+import ./notice
 import ./reaches { reaches }
 
 live saved_ledger = storage.slot("ledger", Ledger(), from_text: Ledger.from_text)
@@ -35,11 +37,17 @@ pub live outcome = @aim.map(stroke => @scene.after(stroke))
 pub live can_undo = @history.can_undo() or not @game.strokes.is_empty()
 
 pub fn visit(index: Int) {
+  desk.close()
   forget_plans()
   @attempt = @saved_logbook.value.resume(reaches[index])
   @chosen_boat = 0
   @history.clear()
   remember_reach()
+}
+
+pub fn chart() {
+  forget_plans()
+  desk.open(@reach.start().river)
 }
 
 fn remember_reach() { @last_visited.set(@reach.name) }
@@ -119,8 +127,9 @@ pub fn ask_for_hint() {
   focus_on(stroke)
 }
 
-// An aim or a hint is only good for the position that it was made in.
+// An aim, a hint or a notice is only good for the position that it was made in.
 fn forget_plans() {
+  notice.clear()
   @aim = none
   @hint = none
 }

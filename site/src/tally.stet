@@ -13,6 +13,13 @@ pub view Heading() {
   </hgroup>
 }
 
+pub view DraftHeading() {
+  <hgroup>
+    <p class="eyebrow">"Charting"</p>
+    <h2>"Your draft"</h2>
+  </hgroup>
+}
+
 table label(standing: Standing) -> Str {
   :loose   => "Loose"
   :penned  => "Penned"

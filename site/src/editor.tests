@@ -1,0 +1,94 @@
+import test_tabs { BrowserTab, css, open_tab }
+import ./helpers { figures, has_bird, open_with_saved, put, row, status }
+import ./layout { route }
+
+with test_tabs
+
+fn open_draft() -> BrowserTab {
+  tab = open_tab("/")
+  tab.click("Chart a reach")
+  tab
+}
+
+fn described(tab: BrowserTab, place: Str) -> Text? { tab.attribute(place, "aria-description") }
+
+test "a draft begins as a nameless copy of the reach's start, and leaves its attempt alone" {
+  tab = open_tab("/")
+  tab.click("Reach 5, Windsor")
+  row(tab, route("hold 2:f4"))
+  tab.click("Chart a reach")
+  expect tab.value("Name") == "" and tab.texts(css(".bird")) == ["A1", "A2", "B1", "B2"]
+  expect has_bird(tab, "Swan A1 at f4") and described(tab, "g3") == "Current left, Boat 2"
+  for key in ["w", "z", "r"] { tab.press(key) }
+  tab.click("Reach 5, Windsor")
+  expect figures(tab)[0] == "2"
+}
+
+test "a refused edit says why, and is no step for Undo" {
+  tab = open_draft()
+  put(tab, "Bank", "f5")
+  expect status(tab) == "That would leave a boat or a bird aground, or outside the reach."
+  put(tab, "Bulrush adult", "c4")
+  expect status(tab) == "That would put two things on one square."
+  put(tab, "Alder adult", "b2")
+  expect status(tab) == "A family can have only 2 adults."
+  put(tab, "Remove", "b2")
+  expect status(tab) == "Press a boat or a bird to remove it."
+  expect tab.texts(css(".bird")) == ["A1", "A2", "A3"] and tab.is_disabled("Undo")
+}
+
+test "Undo takes back each edit, and leaves the name" {
+  tab = open_draft()
+  for surface in Surface.all { put(tab, surface.title, "a2") }
+  tab.type("Name", "Lazy water")
+  for surface in Surface.all.reversed() {
+    expect described(tab, "a2") == surface.title
+    tab.click("Undo")
+  }
+
+  expect described(tab, "a2") == "Current left" and tab.is_disabled("Undo")
+  expect tab.value("Name") == "Lazy water"
+}
+
+test "a draft outlasts a reload and a visit elsewhere, until it's discarded" {
+  tab = open_draft()
+  put(tab, "Bulrush cygnet", "j2")
+  put(tab, "Boat upright", "b2")
+  tab.type("Name", "Ait")
+  tab.reload()
+  expect has_bird(tab, "Cygnet B1 at j2")
+  for label in ["Reach 2, Shepperton", "Chart a reach"] { tab.click(label) }
+  expect tab.value("Name") == "Ait" and described(tab, "b3") == "Current left, Boat 2"
+
+  tab.click("Discard")
+  expect tab.texts(css("h2")) == ["Shepperton"]
+  tab.reload()
+  tab.click("Chart a reach")
+  expect tab.value("Name") == "" and tab.texts(css(".bird")) == ["A1", "A2", "A3", "A4"]
+}
+
+test "the arrows stay on the chart, and come back to it from a tool" {
+  tab = open_draft()
+  for key in "up left down right".words() { tab.press(key) }
+  expect tab.is_focused("b2")
+  tab.press_in("Clover adult", "enter")
+  for key in ["down", "space"] { tab.press(key) }
+  expect has_bird(tab, "Swan C1 at b3")
+  tab.press("z")
+  expect tab.count(css(".bird")) == 3
+}
+
+test "two tabs chart one draft, and neither undoes the other's work" {
+  (first, second) = (open_draft(), open_draft())
+  put(first, "Bulrush adult", "i2")
+  put(second, "Clover adult", "j2")
+  expect first.texts(css(".bird")) == ["A1", "A2", "A3", "B1", "C1"] and first.is_disabled("Undo")
+  for label in ["Discard", "Chart a reach"] { second.click(label) }
+  expect first.texts(css("h2")) == ["Sunbury"]
+}
+
+test "a saved draft that can't be read is no draft" {
+  tab = open_with_saved("draft", `{"name":"Ait","plan":{"surfaces":[],"boats":[],"broods":[]}}`)
+  tab.click("Chart a reach")
+  expect tab.value("Name") == "" and tab.count(css(".bird")) == 3
+}
