@@ -1,9 +1,10 @@
 // Charts and steps that several files' tests use.
 import test_tabs { BrowserTab, css, open_blank_tab }
+import ./charted { Charted }
 import ./draft { Draft }
 import ./game { Game, Stroke }
 import ./layout { route }
-import ./plan { Tool }
+import ./plan { Surface, Tool }
 import ./reaches { reaches }
 import ./square { square }
 
@@ -109,4 +110,22 @@ pub fn put(tab: BrowserTab, tool: Str, places: Str) {
 // `label` is as in "Swan A1 at f5".
 pub fn has_bird(tab: BrowserTab, label: Str) -> Bool {
   tab.count(css(".bird[aria-label='{label}']")) == 1
+}
+
+// The seven strokes that finish Eel Pie, after so many holds.
+pub fn the_seven(holds: Int = 0) -> List<Stroke> {
+  route("hold ".repeat(holds) + "1:e4 1:f4 1:f3 1:g3 1:f4 1:g4 hold")
+}
+
+// Sunbury, with one more cygnet.
+pub fn eel_pie(mark: Int = 9, name: Str = "Eel Pie") -> Charted {
+  plan = drafted([(:cygnet(:alder), "g6")]).plan
+  Charted.checked(name, plan, the_seven(holds: mark - 7)) else panic("Eel Pie can't be rowed")
+}
+
+// One of 125 reaches that differ from Sunbury only where no bird goes.
+pub fn backwater(number: Int) -> Charted {
+  paints = [1, 5, 25].map(unit => Tool.paint(Surface.all[number / unit % 5]))
+  plan = drafted([(paints[0], "b1"), (paints[1], "c1"), (paints[2], "d1")]).plan
+  Charted.checked("Backwater {number}", plan, reaches[0].best_route()) else panic("it can't be rowed")
 }

@@ -15,3 +15,11 @@ pub fn entries<T: Json + Owned>(text: Str, field: Str) -> Map<Text, T?>? {
 
   found
 }
+
+// The items of the list under `field`. One is none if it isn't a T.
+pub fn items<T: Json + Owned>(text: Str, field: Str) -> List<T?>? {
+  saved = json.parse_with(text, lenient) catch _ { return none }
+  var found = List<T?>()
+  for item in try saved.at(field).as_list() { found.push(json.try_decode<T>(item.json())) }
+  found
+}

@@ -1,0 +1,70 @@
+// A reach that a player has charted, with the route of its mark.
+import json { Json }
+import unicode
+import ./draft { first_lack }
+import ./game { Game, Stroke, leads_to }
+import ./plan { Plan }
+
+pub const longest_route = 60
+
+pub type Charted {
+  pub readonly name: Text,
+  pub readonly plan: Plan,
+  pub readonly route: List<Stroke>,
+}
+  // This is tested as one is read from a save, so there's no way to come by any other kind.
+  claim can_be_listed(@name, @plan) and is_finish(@plan, @route)
+
+pub Charted is Json
+
+pub fn Charted.checked(name: Str, plan: Plan, route: [Stroke]) -> Charted? {
+  claim (result is not none) == (can_be_listed(unicode.trim(name), plan) and is_finish(plan, route))
+  claim if result is some(it) {
+    it.name == unicode.trim(name) and it.plan == plan and it.route == route
+  }
+
+  trimmed = unicode.trim(name)
+  if not (can_be_listed(trimmed, plan) and is_finish(plan, route)) { return none }
+  Charted { name: trimmed, plan, route }
+}
+
+fn can_be_listed(name: Str, plan: Plan) -> Bool {
+  name == unicode.trim(name) and plan.fault() is none and first_lack(name, plan) is none
+}
+
+// Whether the route is short enough, and first finishes on its last stroke.
+fn is_finish(plan: Plan, route: [Stroke]) -> Bool {
+  claim if result { route.size <= 60 and is_finished_by(plan, route) }
+
+  if route.size > longest_route { return false }
+  var game = Game(plan.river())
+  for i, stroke in route {
+    invariant leads_to(Game(plan.river()), game) and game.strokes == route[..i]
+
+    if game.is_finished() or not game.allows(stroke) { return false }
+    game.play(stroke)
+  }
+
+  game.is_finished()
+}
+
+pub spec fn is_finished_by(plan: Plan, route: [Stroke]) -> Bool {
+  any end: Game {
+    leads_to(Game(plan.river()), end) and end.is_finished() and end.strokes == route
+  }
+}
+
+pub fn Charted.mark(self) -> Int {
+  claim result == @route.size and is_finished_by(@plan, @route)
+
+  @route.size
+}
+
+// A tie keeps the earlier route.
+pub fn Charted.take_lower_mark(edit self, other: Charted) {
+  proved require other.plan == @plan
+  claim @name == old @name and @plan == old @plan
+  claim @route == if other.route.size < old @route.size { other.route } else { old @route }
+
+  if other.mark() < @mark() { @route = other.route }
+}
