@@ -11,17 +11,25 @@ import ./keys
 import ./play
 import ./rulebook { Rulebook }
 import ./tally { DraftHeading, Heading, Result, Tally }
+import ./own_reaches
 
 // Whatever the player does, the ledger is only written for a finished attempt.
 claim before play.enter_in_ledger(attempt) { attempt.scene.game.is_finished() }
 
+// The twelve's ledger and logbook are never written for a reach of the player's own.
+claim before play.enter_in_ledger(attempt) { attempt.venue is :thames(_) }
+claim before play.keep_in_logbook(attempt) { attempt.venue is :thames(_) }
+
 claim never uses Storage.set except [
   play.enter_in_ledger,
-  play.log_attempt,
+  play.keep_in_logbook,
   play.remember_reach,
   desk.open,
   desk.close,
   desk.save,
+  own_reaches.add,
+  own_reaches.enter,
+  own_reaches.log,
 ]
 
 var shows_ledger = false
@@ -53,7 +61,7 @@ view Page() {
     } else {
       <div class="heading"><Heading/></div>
       <div class="table">
-        <Stage key={play.reach_index}/>
+        <Stage key={play.venue.key()}/>
         <Controls is_by_touch={@is_by_touch}/>
       </div>
       <aside><Tally/><TieOrder/><Choices/></aside>

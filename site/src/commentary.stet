@@ -41,3 +41,8 @@ pub fn against_par(strokes: Int, par: Int) -> Text {
   if strokes == par { return "level with par" }
   if strokes > par { "{strokes - par} over par" } else { "{par - strokes} under par" }
 }
+
+pub fn against_mark(strokes: Int, mark: Int) -> Text {
+  if strokes == mark { return "level with the mark" }
+  if strokes > mark { "{strokes - mark} over the mark" } else { "{mark - strokes} under the mark" }
+}

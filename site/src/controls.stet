@@ -25,9 +25,15 @@ pub view Controls(is_by_touch: Bool) {
       <button disabled={play.game.strokes.is_empty()} on.click={play.restart()}>
         <Icon name={icons.rotate_ccw}/>"Restart"
       </button>
-      <button disabled={play.game.is_finished()} on.click={play.ask_for_hint()}>
-        <Icon name={icons.lightbulb}/>"Hint"
-      </button>
+      if play.is_trial {
+        <button aria-label="Return to charting" on.click={play.chart()}>
+          <Icon name={icons.pencil_ruler}/>"Chart"
+        </button>
+      } else {
+        <button disabled={play.game.is_finished()} on.click={play.ask_for_hint()}>
+          <Icon name={icons.lightbulb}/>"Hint"
+        </button>
+      }
     </div>
   </div>
 }

@@ -83,6 +83,11 @@ pub fn discard() {
   close()
 }
 
+// Another tab may have charted on since the trial began, and that work stays.
+pub fn discard_if_still(tried: Draft) {
+  if newest() == tried { discard() }
+}
+
 // This tab may not have heard of another's change yet.
 fn newest() -> Draft? {
   @saved_draft.read_again()

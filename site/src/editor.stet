@@ -5,6 +5,7 @@ import ./chart { all_squares }
 import ./desk
 import ./notice
 import ./plan { Plan, Surface, Tool }
+import ./play
 import ./river { Family }
 import ./square { Square }
 
@@ -66,6 +67,7 @@ pub view Toolbox(name: Str) {
       on.input={desk.rename(value)}
     />
     <div class="row">
+      <button class="primary" on.click={play.try_draft()}><Icon name={icons.play}/>"Try it"</button>
       <button disabled={not desk.can_undo} on.click={desk.take_back()}>
         <Icon name={icons.undo_2}/>"Undo"
       </button>

@@ -1,11 +1,13 @@
 // Charts and steps that several files' tests use.
-import test_tabs { BrowserTab, css, open_blank_tab }
+import json
+import test_tabs { BrowserTab, css, open_blank_tab, wait }
 import ./charted { Charted }
 import ./draft { Draft }
 import ./game { Game, Stroke }
 import ./layout { route }
 import ./plan { Surface, Tool }
 import ./reaches { reaches }
+import ./shelf { Shelf }
 import ./square { square }
 
 pub const pond = """
@@ -127,5 +129,31 @@ pub fn eel_pie(mark: Int = 9, name: Str = "Eel Pie") -> Charted {
 pub fn backwater(number: Int) -> Charted {
   paints = [1, 5, 25].map(unit => Tool.paint(Surface.all[number / unit % 5]))
   plan = drafted([(paints[0], "b1"), (paints[1], "c1"), (paints[2], "d1")]).plan
-  Charted.checked("Backwater {number}", plan, reaches[0].best_route()) else panic("it can't be rowed")
+  Charted.checked("Backwater {number}", plan, reaches[0].best_route())
+    else panic("it can't be rowed")
+}
+
+// From Sunbury, this charts Eel Pie and begins its trial.
+pub fn try_eel_pie(tab: BrowserTab) {
+  tab.click("Chart a reach")
+  put(tab, "Alder cygnet", "g6")
+  try_as(tab, "Eel Pie")
+}
+
+pub fn try_as(tab: BrowserTab, name: Str) {
+  tab.type("Name", name)
+  tab.click("Try it")
+}
+
+// The card only shows once the birds have settled.
+pub fn verdict(tab: BrowserTab) -> Text {
+  wait(2s)
+  tab.texts(css(".verdict")).join("")
+}
+
+// What's saved once these have been listed, the first of them first.
+pub fn shelf_text(listed: [Charted]) -> Text {
+  var shelf = Shelf()
+  for reach in listed { expect shelf.add(reach) == :first }
+  json.encode(shelf)
 }

@@ -19,7 +19,7 @@ pub view Journey() {
         aria-label="Reach {i + 1}, {reach.name}"
         aria-description={best.map(strokes => "Counted, {against_par(strokes, reach.par())}")}
         aria-current={if is_on_show { "step" }}
-        on.click={if not is_on_show { play.visit(i) }}
+        on.click={if not is_on_show { play.visit(:thames(reach)) }}
       >
         <b>"{i + 1}"</b>
         <span>{reach.name}</span>

@@ -56,8 +56,9 @@ pub fn Ledger.strokes_at(self, reach: Str) -> u32? { @best.get(reach) }
 // This is the only way for other files to change a ledger.
 pub fn Ledger.enter(edit self, attempt: Attempt) {
   spec game = attempt.scene.game
-  spec name = attempt.reach.name
-  claim if every bird in 0..game.river.birds.size { game.counted.has(bird) } {
+  spec name = attempt.venue.key()
+  claim if attempt.venue is :thames(_)
+      and every bird in 0..game.river.birds.size { game.counted.has(bird) } {
     @strokes_at(name) is some(best)
       and best == min(game.strokes.size, old @strokes_at(name) else game.strokes.size)
       and not @is_salvaged
@@ -69,9 +70,9 @@ pub fn Ledger.enter(edit self, attempt: Attempt) {
     other == name or @strokes_at(other) == old @strokes_at(other)
   }
 
-  if attempt.scene.game.is_finished() {
+  if attempt.venue is :thames(reach) and attempt.scene.game.is_finished() {
     // allow(slow-guard): that par can't be beaten is only tested, and there are just twelve reaches.
-    @record(attempt.reach.name, u32(attempt.scene.game.strokes.size))
+    @record(reach.name, u32(attempt.scene.game.strokes.size))
     @is_salvaged = false
   }
 }

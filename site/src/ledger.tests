@@ -20,7 +20,7 @@ test "the boats go on upriver, and then back for what they skipped" {
 
 test "an attempt is entered under its own reach, and only once it's finished" {
   var ledger = Ledger()
-  var attempt = Attempt(reaches[1])
+  var attempt = Attempt(:thames(reaches[1]))
   for stroke in route("1:d4 1:e4 2:f4 2:g4 hold") {
     ledger.enter(attempt)
     expect ledger == Ledger()

@@ -2,8 +2,8 @@
 import json { Json }
 import ./attempt { Attempt }
 import ./game { Game, Stroke }
-import ./reaches { Reach }
 import ./salvage
+import ./venue { Venue }
 
 pub type Logbook { strokes: Map<Text, List<Stroke>> = Map() }
 pub Logbook is Json
@@ -32,29 +32,29 @@ fn Logbook.strokes_at(self, reach: Str) -> List<Stroke> { @strokes.get(reach) el
 pub fn Logbook.keep(edit self, attempt: Attempt) {
   spec played = attempt.scene.game
   claim if played.is_finished() {
-    @strokes_at(attempt.reach.name).is_empty()
+    @strokes_at(attempt.venue.key()).is_empty()
   } else {
-    @strokes_at(attempt.reach.name) == played.strokes
+    @strokes_at(attempt.venue.key()) == played.strokes
   }
 
   claim every other: Text {
-    other == attempt.reach.name or @strokes_at(other) == old @strokes_at(other)
+    other == attempt.venue.key() or @strokes_at(other) == old @strokes_at(other)
   }
 
   game = attempt.scene.game
-  @strokes[attempt.reach.name] = if game.is_finished() { [] } else { game.strokes }
+  @strokes[attempt.venue.key()] = if game.is_finished() { [] } else { game.strokes }
 }
 
 // Saved strokes may have been written by hand or for an older chart, so they're played again.
-pub fn Logbook.resume(self, reach: Reach) -> Attempt {
-  spec logged = @strokes_at(reach.name)
-  claim result.reach == reach and logged.starts_with(result.scene.game.strokes)
+pub fn Logbook.resume(self, venue: Venue) -> Attempt {
+  spec logged = @strokes_at(venue.key())
+  claim result.venue == venue and logged.starts_with(result.scene.game.strokes)
   claim if logged.get(result.scene.game.strokes.size) is some(next) {
     not stays_under_way(result.scene.game, next)
   }
 
-  var attempt = Attempt(reach)
-  for stroke in @strokes_at(reach.name) {
+  var attempt = Attempt(venue)
+  for stroke in @strokes_at(venue.key()) {
     if not stays_under_way(attempt.scene.game, stroke) { break }
     attempt.play(stroke)
   }

@@ -71,6 +71,8 @@ fn surface_for(ground: Ground) -> Surface {
   Surface.all.first_where(it => it.ground == ground) else panic("no chart has this ground")
 }
 
+pub fn Plan.key(self) -> Text { json.encode(self) }
+
 pub fn Plan.chart(self) -> Chart { Chart.from_grounds(@surfaces.map(it => it.ground)) }
 
 // Each bird and its square, in the order of their tags.

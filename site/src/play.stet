@@ -2,13 +2,18 @@
 import storage
 import extra/undo
 import ./attempt { Attempt }
+import ./charted { Charted, longest_route }
 import ./desk
+import ./draft { Draft, first_lack }
 import ./game { Stroke }
 import ./hints { Hint, hint_for }
 import ./ledger { Ledger }
 import ./logbook { Logbook }
 import ./notice
+import ./own_reaches
 import ./reaches { reaches }
+import ./shelf { Arrival, Listing }
+import ./venue { Venue }
 
 live saved_ledger = storage.slot("ledger", Ledger(), from_text: Ledger.from_text)
 live saved_logbook = storage.slot("logbook", Logbook(), from_text: Logbook.from_text)
@@ -16,9 +21,9 @@ live saved_logbook = storage.slot("logbook", Logbook(), from_text: Logbook.from_
 // This is only read as the page opens, so that another tab can't change the reach under the player.
 live last_visited = storage.slot("reach", "")
 
-var attempt = @saved_logbook.value.resume(
-  reaches.first_where(it => it.name == @last_visited.value) else reaches[0]
-)
+// The reach to come back to after a trial.
+var mooring = venue_for(@last_visited.value)
+var attempt = resumed(@mooring)
 
 pub var chosen_boat = 0
 
@@ -29,28 +34,67 @@ var history = undo.History<Attempt>.new()
 
 pub live ledger = @saved_ledger.value
 pub live is_ledger_damaged = @saved_ledger.is_unreadable or @ledger.is_salvaged
-pub live reach = @attempt.reach
-pub live reach_index: Int = reaches.find(@reach) else panic("no such reach")
+pub live venue = @attempt.venue
+pub live is_trial = @venue is :trial(_)
+pub live reach_index: Int? = reaches.find_where(reach => @venue == :thames(reach))
+
+// This has the newest mark, which may have been lowered since the attempt began.
+pub live listing: Listing? = match @venue {
+  :thames(_) => none
+  :listed(reach) => own_reaches.shelf.find(reach.plan)
+  :trial(draft) => own_reaches.shelf.find(draft.plan)
+}
+
+pub live arrival = @attempt.arrival
 pub live scene = @attempt.scene
 pub live game = @scene.game
 pub live outcome = @aim.map(stroke => @scene.after(stroke))
 pub live can_undo = @history.can_undo() or not @game.strokes.is_empty()
 
-pub fn visit(index: Int) {
-  desk.close()
+fn venue_for(key: Str) -> Venue {
+  if own_reaches.shelf.listings.first_where(it => it.reach.plan.key() == key) is some(found) {
+    return :listed(found.reach)
+  }
+
+  :thames(reaches.first_where(it => it.name == key) else reaches[0])
+}
+
+fn resumed(place: Venue) -> Attempt {
+  match place {
+    :thames(_) => @saved_logbook.value.resume(place)
+    :listed(_) => own_reaches.logbook.resume(place)
+    :trial(_) => Attempt(place)
+  }
+}
+
+fn show(place: Venue) {
   forget_plans()
-  @attempt = @saved_logbook.value.resume(reaches[index])
+  @attempt = resumed(place)
   @chosen_boat = 0
   @history.clear()
+  if place is not :trial(_) { @mooring = place }
+}
+
+pub fn visit(place: Venue) {
+  desk.close()
+  show(place)
   remember_reach()
 }
 
+fn remember_reach() { @last_visited.set(@venue.key()) }
+
 pub fn chart() {
   forget_plans()
-  desk.open(@reach.start().river)
+  desk.open(@venue.start().river)
+  if @is_trial { show(copy @mooring) }
 }
 
-fn remember_reach() { @last_visited.set(@reach.name) }
+pub fn try_draft() {
+  draft = desk.shown else return
+  if first_lack(draft.name, draft.plan) is some(lack) { return notice.say(lack.words()) }
+  show(:trial(draft))
+  desk.close()
+}
 
 pub fn choose_boat(boat: Int) {
   if boat >= @game.river.boats.size { return }
@@ -84,15 +128,48 @@ pub fn take_stroke(stroke: Stroke) {
   if not can_take(stroke) { return }
   forget_plans()
   @history.change(edit @attempt, it => it.play(stroke))
-  if @game.is_finished() { enter_in_ledger(copy @attempt) }
+
+  // This comes first, since a trial's finish mustn't be logged over a listed reach's attempt.
   log_attempt()
+  if not @game.is_finished() { return }
+  match copy @venue {
+    :thames(_) => enter_in_ledger(copy @attempt)
+    :listed(reach) => @attempt.arrival =
+      own_reaches.enter(reach.plan, copy @game.strokes).map(mark => Arrival.again(mark))
+    :trial(draft) => finish_trial(draft)
+  }
 }
 
 // Another tab may have gone elsewhere since, so this marks the reach too.
 fn log_attempt() {
   current = copy @attempt
-  @saved_logbook.change(it => it.keep(current))
+  match current.venue {
+    :thames(_) => keep_in_logbook(current)
+    :listed(_) => own_reaches.log(current)
+    :trial(_) => return
+  }
+
   remember_reach()
+}
+
+fn keep_in_logbook(current: Attempt) { @saved_logbook.change(it => it.keep(current)) }
+
+fn finish_trial(draft: Draft) {
+  if @game.strokes.size > longest_route { return }
+  reach =
+    Charted.checked(draft.name, draft.plan, @game.strokes) else panic("the trial isn't a finish")
+  reception = own_reaches.add(reach)
+  if own_reaches.shelf.find(reach.plan)?.reach is some(listed) {
+    visit(:listed(listed))
+    @attempt.rewind_to(0)
+    for stroke in reach.route { @attempt.play(stroke) }
+    _ = own_reaches.enter(reach.plan, reach.route)
+
+    // If the list couldn't be saved, the draft is all that will outlast the page.
+    if own_reaches.is_saved { desk.discard_if_still(draft) }
+  }
+
+  @attempt.arrival = reception
 }
 
 fn enter_in_ledger(finished: Attempt) {
@@ -121,7 +198,13 @@ pub fn rewind_to(keep: Int) {
 pub fn restart() { rewind_to(0) }
 
 pub fn ask_for_hint() {
-  @hint = hint_for(@game, @reach.best_route())
+  route = match @venue {
+    :thames(reach) => reach.best_route()
+    :listed(_) => @listing?.reach.route else return
+    :trial(_) => return
+  }
+
+  @hint = hint_for(@game, route)
   some(:try_next(stroke)) = @hint else return
   if stroke is :row(boat, _) { choose_boat(boat) }
   focus_on(stroke)

@@ -20,6 +20,7 @@ pub type Shelf {
 }
   claim @listings.size <= 30
   // No reach is listed twice.
+  // allow(slow-guard): there are at most thirty.
   claim every i in 0..@listings.size {
     every j in 0..i { @listings[i].reach.plan != @listings[j].reach.plan }
   }

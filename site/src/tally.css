@@ -1,5 +1,6 @@
 .eyebrow, dt { color: var(--muted-foreground); font-size: 0.72rem; letter-spacing: 0.08em; text-transform: uppercase }
 h2 { margin: 0.1rem 0 0.3rem; font-size: 1.9rem; line-height: 1.1 }
+h2, .eyebrow { overflow-wrap: anywhere }
 .advice { color: var(--foreground); font: italic 1.05rem/1.35 var(--font-heading) }
 
 .figures { display: flex; justify-content: space-between; margin: 0; padding-block: 0.55rem; border-block: 1px solid var(--rule) }

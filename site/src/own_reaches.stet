@@ -1,0 +1,24 @@
+// What's saved of the player's own reaches. None of it is kept with the twelve's.
+import storage
+import ./attempt { Attempt }
+import ./charted { Charted }
+import ./game { Stroke }
+import ./logbook { Logbook }
+import ./plan { Plan }
+import ./shelf { Arrival, Shelf }
+
+live saved_shelf = storage.slot("own-reaches", Shelf(), from_text: Shelf.from_text)
+live saved_logbook = storage.slot("own-logbook", Logbook(), from_text: Logbook.from_text)
+
+pub live shelf = @saved_shelf.value
+pub live logbook = @saved_logbook.value
+pub live is_saved = not @saved_shelf.has_failed
+
+pub fn add(reach: Charted) -> Arrival { @saved_shelf.change(it => it.add(reach)) }
+
+// Returns the mark as it stood before this finish.
+pub fn enter(plan: Plan, route: [Stroke]) -> Int? {
+  @saved_shelf.change(it => it.enter(plan, route))
+}
+
+pub fn log(attempt: Attempt) { @saved_logbook.change(it => it.keep(attempt)) }
