@@ -1,4 +1,5 @@
 import icons { Icon }
+import widgets/dialog
 import ./board { Board }
 import ./choices { Choices, TieOrder }
 import ./controls { Controls }
@@ -9,6 +10,7 @@ import ./book { Book }
 import ./journey { Journey }
 import ./keys
 import ./play
+import ./roster { Roster }
 import ./rulebook { Rulebook }
 import ./tally { DraftHeading, Heading, Result, Tally }
 import ./own_reaches
@@ -30,9 +32,14 @@ claim never uses Storage.set except [
   own_reaches.add,
   own_reaches.enter,
   own_reaches.log,
+  own_reaches.remove,
 ]
 
+// No reach is removed unless the player says yes.
+claim before own_reaches.remove(_) { dialog.confirm returned true }
+
 var shows_ledger = false
+var shows_roster = false
 var shows_rules = false
 
 view Page() {
@@ -52,6 +59,9 @@ view Page() {
       <button class="ghost" on.click={play.chart()}>
         <Icon name={icons.pencil_ruler}/>"Chart a reach"
       </button>
+      <button class="ghost" on.click={@shows_roster = true}>
+        <Icon name={icons.map}/>"Your reaches"
+      </button>
     </header>
     <Journey/>
     if desk.shown is some(draft) {
@@ -68,12 +78,17 @@ view Page() {
     }
     if @shows_rules { <Rulebook on.close={@shows_rules = false}/> }
     if @shows_ledger { <Book on.close={@shows_ledger = false}/> }
+    if @shows_roster { <Roster on.close={@shows_roster = false}/> }
   </main>
 }
 
 view Stage() {
   <div class="stage" tabindex="-1">
     <Board scene={play.scene} outcome={play.outcome} chosen_boat={play.chosen_boat}/>
-    if play.game.is_finished() { <Result on.read_ledger={@shows_ledger = true}/> } else { <Helm/> }
+    if play.game.is_finished() {
+      <Result on.read_ledger={@shows_ledger = true} on.read_roster={@shows_roster = true}/>
+    } else {
+      <Helm/>
+    }
   </div>
 }

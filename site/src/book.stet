@@ -2,7 +2,7 @@
 import fields
 import extra/data_table { column }
 import widgets/dialog
-import ./commentary { against_par }
+import ./commentary { against_par, left_out }
 import ./ledger { Ledger }
 import ./pieces { Adult }
 import ./play
@@ -53,7 +53,7 @@ pub view Book(on.close) {
     </header>
     <p class="total">{@totals.verdict()}</p>
     if play.is_ledger_damaged {
-      <p class="alert warning">"Some saved results couldn't be used, and were left out."</p>
+      <p class="alert warning">{left_out}</p>
     }
     <data_table.Table table={@table} label="Strokes against par" cards={false}>
       view cell(line, field) {

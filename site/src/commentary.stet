@@ -3,6 +3,8 @@ import ./game { Game }
 import ./pens { enclosure, largest_pen }
 import ./river { Family, River }
 
+pub const left_out = "Some saved results couldn't be used, and were left out."
+
 // The news from a stroke, which is empty if there's none.
 pub fn describe(before: Game, after: Game) -> Text {
   after.families().filter_map(family => news_of(family, before, after)).join(" ")
@@ -34,6 +36,10 @@ fn near_miss(river: River, family: Family) -> Text? {
 pub fn members(river: River, family: Family) -> Text {
   adults = river.birds.count(bird => bird.family == family and bird.is_adult)
   cygnets = river.birds.count(bird => bird.family == family and not bird.is_adult)
+  adults_and_cygnets(adults, cygnets)
+}
+
+pub fn adults_and_cygnets(adults: Int, cygnets: Int) -> Text {
   "{adults.with_noun("adult", "adults")} and {cygnets.with_noun("cygnet", "cygnets")}"
 }
 

@@ -157,3 +157,19 @@ pub fn shelf_text(listed: [Charted]) -> Text {
   for reach in listed { expect shelf.add(reach) == :first }
   json.encode(shelf)
 }
+
+// Each line of "Your reaches", as its name, birds, mark and best.
+pub fn listed(tab: BrowserTab) -> List<Text> {
+  tab.click("Your reaches")
+  cells = tab.texts(css("dialog span[class*=field-]"))
+  tab.click("Close")
+  List.filled_by(cells.size / 4, i => cells[4 * i..4 * i + 4].join(" | "))
+}
+
+// Whether the dialog that `button` opens has these words.
+pub fn dialog_says(tab: BrowserTab, button: Str, words: Str) -> Bool {
+  tab.click(button)
+  says = tab.has_text(css("dialog"), words)
+  tab.click("Close")
+  says
+}

@@ -45,6 +45,13 @@ pub fn Logbook.keep(edit self, attempt: Attempt) {
   @strokes[attempt.venue.key()] = if game.is_finished() { [] } else { game.strokes }
 }
 
+pub fn Logbook.forget(edit self, key: Str) {
+  claim @strokes_at(key).is_empty()
+  claim every other: Text { other == key or @strokes_at(other) == old @strokes_at(other) }
+
+  _ = @strokes.swap_remove(key)
+}
+
 // Saved strokes may have been written by hand or for an older chart, so they're played again.
 pub fn Logbook.resume(self, venue: Venue) -> Attempt {
   spec logged = @strokes_at(venue.key())

@@ -12,6 +12,7 @@ live saved_logbook = storage.slot("own-logbook", Logbook(), from_text: Logbook.f
 
 pub live shelf = @saved_shelf.value
 pub live logbook = @saved_logbook.value
+pub live is_damaged = @saved_shelf.is_unreadable or @shelf.is_salvaged
 pub live is_saved = not @saved_shelf.has_failed
 
 pub fn add(reach: Charted) -> Arrival { @saved_shelf.change(it => it.add(reach)) }
@@ -22,3 +23,8 @@ pub fn enter(plan: Plan, route: [Stroke]) -> Int? {
 }
 
 pub fn log(attempt: Attempt) { @saved_logbook.change(it => it.keep(attempt)) }
+
+pub fn remove(plan: Plan) {
+  @saved_shelf.change(it => it.remove(plan))
+  @saved_logbook.change(it => it.forget(plan.key()))
+}

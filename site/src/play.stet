@@ -51,11 +51,15 @@ pub live game = @scene.game
 pub live outcome = @aim.map(stroke => @scene.after(stroke))
 pub live can_undo = @history.can_undo() or not @game.strokes.is_empty()
 
-fn venue_for(key: Str) -> Venue {
-  if own_reaches.shelf.listings.first_where(it => it.reach.plan.key() == key) is some(found) {
-    return :listed(found.reach)
-  }
+// It may have been removed in this tab or in another.
+task leave_removed_reach {
+  run while @venue is :listed(_) and @listing is none
 
+  show(:thames(reaches[0]))
+}
+
+fn venue_for(key: Str) -> Venue {
+  if own_reaches.shelf.reach_for(key) is some(reach) { return :listed(reach) }
   :thames(reaches.first_where(it => it.name == key) else reaches[0])
 }
 

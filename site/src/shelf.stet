@@ -14,7 +14,7 @@ pub type Listing { pub readonly reach: Charted, pub readonly best: Int? }
 pub Listing is Json
 
 pub type Shelf {
-  pub readonly listings: List<Listing> = [],
+  pub readonly listings: List<Listing>,
   // Whether this is only the sound part of what's saved. It's in the JSON as the ledger's is.
   pub readonly is_salvaged: Bool = false,
 }
@@ -27,7 +27,7 @@ pub type Shelf {
 
 pub Shelf is Json { omits_defaults = true }
 
-pub fn Shelf.new() -> Shelf { Shelf {} }
+pub fn Shelf.new() -> Shelf { Shelf { listings: [] } }
 
 // Wherever a shelf came from, it has no mark that can't be rowed, and no best below a mark.
 pub proof fn every_mark_can_be_rowed(shelf: Shelf) {
@@ -68,6 +68,10 @@ fn Shelf.salvaged(saved: [Listing?]) -> Shelf {
 fn Shelf.place_of(self, plan: Plan) -> Int? { @listings.find_where(it => it.reach.plan == plan) }
 
 pub fn Shelf.find(self, plan: Plan) -> Listing? { @listings[try @place_of(plan)] }
+
+pub fn Shelf.reach_for(self, key: Str) -> Charted? {
+  @listings.first_where(it => it.reach.plan.key() == key)?.reach
+}
 
 // A reach was new, was already listed with this mark, or was refused.
 pub type Arrival = first | again(mark: Int) | no_room

@@ -69,7 +69,7 @@ pub view Tally() {
   </ul>
 }
 
-pub view Result(on.read_ledger) {
+pub view Result(on.read_ledger, on.read_roster) {
   live strokes = play.game.strokes.size
 
   // The card keeps to the other bank from the last pens, so that they can be seen.
@@ -96,6 +96,8 @@ pub view Result(on.read_ledger) {
         }
       } else if play.is_trial {
         <button class="primary" autofocus on.click={play.chart()}>"Back to the draft"</button>
+      } else {
+        <button class="primary" autofocus on.click={on.read_roster()}>"See your reaches"</button>
       }
     </div>
   </section>

@@ -1,0 +1,12 @@
+.roster { width: min(54rem, 100vw - 1rem); max-width: none; border-left: 10px solid var(--river); background: var(--sheet) }
+header { display: flex; align-items: start; justify-content: space-between; gap: 1rem }
+h2 { font-size: 1.7rem }
+
+.roster :global(tr) { --row-background: var(--sheet) }
+span { font: 1.02rem var(--font-heading); font-variant-numeric: lining-nums; white-space: normal }
+.field-name { font-weight: 700; overflow-wrap: anywhere }
+.row { --gap: 0.3rem; flex-wrap: nowrap }
+
+@media (width < 36rem) {
+  .roster { padding-inline: 0.8rem }
+}

@@ -1,0 +1,93 @@
+// "Your reaches", as it's shown.
+import fields
+import extra/data_table { column }
+import widgets/dialog
+import ./charted { Charted }
+import ./commentary { adults_and_cygnets, left_out }
+import ./own_reaches
+import ./play
+import ./shelf { Listing, most_listed }
+
+// `id` is the plan's key, since names may repeat.
+pub data Line { name: Text, birds: Text, mark: Int, best: Int?, id: Text }
+pub Line is fields.Fields
+
+fn line_for(listing: Listing) -> Line {
+  broods = listing.reach.plan.broods
+  Line {
+    name: listing.reach.name,
+    birds: adults_and_cygnets(broods.sum(it => it.adults.size), broods.sum(it => it.cygnets.size)),
+    mark: listing.reach.mark(),
+    best: listing.best,
+    id: listing.reach.plan.key(),
+  }
+}
+
+action ask_to_remove(reach: Charted) {
+  skip if running
+
+  detail = "Your best and any unfinished attempt there will be forgotten too."
+  if await dialog.confirm(
+    "Remove {reach.name}?",
+    detail: detail,
+    accept: "Remove it",
+    is_destructive: true,
+  ) {
+    own_reaches.remove(reach.plan)
+  }
+}
+
+pub view Roster(on.close) {
+  live columns = [
+    column("name", "Name", sortable: false),
+    column("birds", "Birds", sortable: false),
+    column("mark", "Mark", sortable: false),
+    column("best", "Best", sortable: false),
+    data_table.actions_column("Actions", width: 250),
+  ]
+  live lines = own_reaches.shelf.listings.map(line_for)
+  live table = data_table.table(@lines, line => line.id, @columns, query: data_table.Query {
+    page_size: most_listed,
+  })
+
+  fn row(reach: Charted) {
+    play.visit(:listed(reach))
+    on.close()
+  }
+
+  <dialog.Dialog class="roster" aria-label="Your reaches" on.close={on.close()}>
+    <header>
+      <hgroup>
+        <h2>"Your reaches"</h2>
+        <p>"{@lines.size} of {most_listed}, newest first"</p>
+      </hgroup>
+      <button on.click={on.close()}>"Close"</button>
+    </header>
+    if own_reaches.is_damaged { <p class="alert warning">{left_out}</p> }
+    if @lines.is_empty() {
+      <p>"There are none yet. Chart a reach, or open a friend's link."</p>
+    } else {
+      <data_table.Table table={@table} label="Marks and bests">
+        view cell(line, field) {
+          if field != "actions" {
+            <span class="field-{field}">
+              if field == "best" and line.best is none {
+                "none"
+              } else {
+                "{@table.cell_text(line, field)}"
+              }
+            </span>
+          } else if own_reaches.shelf.reach_for(line.id) is some(reach) {
+            <div class="row">
+              <button aria-label="Row {line.name}" on.click={row(reach)}>"Row"</button>
+              <button aria-label="Remove {line.name}" on.click={ask_to_remove(reach)}>
+                "Remove"
+              </button>
+            </div>
+          }
+        }
+      </data_table.Table>
+    }
+    <dialog.ConfirmDialog/>
+  </dialog.Dialog>
+}
