@@ -1,5 +1,6 @@
 // The line of news and the buttons under the picture.
 import icons { Icon }
+import ./notice
 import ./play
 import ./stroke_button { StrokeButton }
 
@@ -39,7 +40,9 @@ pub view Controls(is_by_touch: Bool) {
 }
 
 view News() {
-  if play.hint is some(hint) {
+  if not notice.words.is_empty() {
+    <span class="danger">{notice.words}</span>
+  } else if play.hint is some(hint) {
     "{hint.words()}"
     if hint is :go_back(keep) {
       " "

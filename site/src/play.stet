@@ -208,6 +208,7 @@ pub fn ask_for_hint() {
     :trial(_) => return
   }
 
+  notice.clear()
   @hint = hint_for(@game, route)
   some(:try_next(stroke)) = @hint else return
   if stroke is :row(boat, _) { choose_boat(boat) }

@@ -6,6 +6,7 @@ import ./charted { Charted }
 import ./commentary { adults_and_cygnets, left_out }
 import ./own_reaches
 import ./play
+import ./post
 import ./shelf { Listing, most_listed }
 
 // `id` is the plan's key, since names may repeat.
@@ -37,7 +38,10 @@ action ask_to_remove(reach: Charted) {
   }
 }
 
+data Copied { name: Text, address: Text, is_on_clipboard: Bool }
+
 pub view Roster(on.close) {
+  var copied: Copied? = none
   live columns = [
     column("name", "Name", sortable: false),
     column("birds", "Birds", sortable: false),
@@ -53,6 +57,14 @@ pub view Roster(on.close) {
   fn row(reach: Charted) {
     play.visit(:listed(reach))
     on.close()
+  }
+
+  action copy_link(reach: Charted) {
+    restart if running
+
+    address = post.link_to(reach)
+    is_on_clipboard = await Clipboard.write(address)
+    @copied = Copied { name: reach.name, address, is_on_clipboard }
   }
 
   <dialog.Dialog class="roster" aria-label="Your reaches" on.close={on.close()}>
@@ -80,6 +92,9 @@ pub view Roster(on.close) {
           } else if own_reaches.shelf.reach_for(line.id) is some(reach) {
             <div class="row">
               <button aria-label="Row {line.name}" on.click={row(reach)}>"Row"</button>
+              <button aria-label="Copy link to {line.name}" on.click={copy_link(reach)}>
+                "Copy link"
+              </button>
               <button aria-label="Remove {line.name}" on.click={ask_to_remove(reach)}>
                 "Remove"
               </button>
@@ -88,6 +103,18 @@ pub view Roster(on.close) {
         }
       </data_table.Table>
     }
+    <div class="copied" class.shown={@copied is not none} role="status">
+      if @copied is some(copied) {
+        <label>
+          if copied.is_on_clipboard {
+            "The link to {copied.name} is copied."
+          } else {
+            "This browser wouldn't copy the link to {copied.name}, so here it is."
+          }
+          <input readonly value={copied.address}/>
+        </label>
+      }
+    </div>
     <dialog.ConfirmDialog/>
   </dialog.Dialog>
 }
