@@ -18,6 +18,8 @@ pub type Charted {
 pub Charted is Json
 
 pub fn Charted.checked(name: Str, plan: Plan, route: [Stroke]) -> Charted? {
+  claim never panics
+  claim terminates
   claim (result is not none) == (can_be_listed(unicode.trim(name), plan) and is_finish(plan, route))
   claim if result is some(it) {
     it.name == unicode.trim(name) and it.plan == plan and it.route == route
@@ -37,9 +39,10 @@ fn is_finish(plan: Plan, route: [Stroke]) -> Bool {
   claim if result { route.size <= 60 and is_finished_by(plan, route) }
 
   if route.size > longest_route { return false }
-  var game = Game(plan.river())
+  var game = Game(plan.laid_out() else return false)
+  spec start = game
   for i, stroke in route {
-    invariant leads_to(Game(plan.river()), game) and game.strokes == route[..i]
+    invariant leads_to(start, game) and game.strokes == route[..i]
 
     if game.is_finished() or not game.allows(stroke) { return false }
     game.play(stroke)
@@ -49,8 +52,9 @@ fn is_finish(plan: Plan, route: [Stroke]) -> Bool {
 }
 
 pub spec fn is_finished_by(plan: Plan, route: [Stroke]) -> Bool {
+  river = plan.laid_out() else return false
   any end: Game {
-    leads_to(Game(plan.river()), end) and end.is_finished() and end.strokes == route
+    leads_to(Game(river), end) and end.is_finished() and end.strokes == route
   }
 }
 

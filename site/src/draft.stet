@@ -40,7 +40,9 @@ pub fn first_lack(name: Str, plan: Plan) -> Lack? {
     1 <= unicode.trim(name).char_count() <= 24
       and not plan.boats.is_empty()
       and not plan.birds().is_empty()
-      and every family: Family { family_pen(plan.river(), family) is none }
+      and if plan.laid_out() is some(river) {
+        every family: Family { family_pen(river, family) is none }
+      }
   }
 
   if not (1 <= unicode.trim(name).char_count() <= longest_name) { return :no_name }
@@ -51,7 +53,7 @@ pub fn first_lack(name: Str, plan: Plan) -> Lack? {
     if plan.broods[Int(bird.family)].adults.is_empty() { return :orphan(bird) }
   }
 
-  river = plan.river()
+  river = try plan.laid_out()
   Family.all.first_where(family => family_pen(river, family) is not none).map(it => Lack.penned(it))
 }
 

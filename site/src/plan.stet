@@ -88,13 +88,29 @@ pub fn Plan.birds(self) -> List<(Bird, Square)> {
   birds
 }
 
-// This panics if the plan has a fault, or a cygnet has no parent.
-pub fn Plan.river(self) -> River {
+// This is none if something has no room, or a cygnet has no parent.
+pub fn Plan.laid_out(self) -> River? {
+  claim never panics
+
   var river = River(@chart())
-  for berth in @boats { river.add_boat(berth.boat()) }
-  for (bird, place) in @birds() { river.add_bird(bird.family, bird.is_adult, place) }
+  for berth in @boats {
+    boat = berth.boat()
+    if not (river.is_free(boat.bow) and river.is_free(boat.stern)) { return none }
+    river.add_boat(boat)
+  }
+
+  for i, (bird, place) in @birds() {
+    invariant every it in river.birds { it.number <= i }
+
+    has_adult = river.birds.any(it => it.family == bird.family and it.is_adult)
+    if not (river.is_free(place) and (bird.is_adult or has_adult)) { return none }
+    river.add_bird(bird.family, bird.is_adult, place)
+  }
+
   river
 }
+
+pub fn Plan.river(self) -> River { @laid_out() else panic("the plan isn't fit to be rowed") }
 
 pub type Tool = paint(Surface) | boat(is_upright: Bool) | adult(Family) | cygnet(Family) | remove
 
