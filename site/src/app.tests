@@ -1,5 +1,5 @@
 import test_tabs { BoundingBox, BrowserTab, css, open_tab, wait }
-import ./helpers { button_for, figures, open_phone, row, status }
+import ./helpers { button_for, figures, listed, open_phone, row, status, the_seven, verdict }
 import ./layout { route }
 import ./reaches { reaches }
 
@@ -152,4 +152,34 @@ test "every phone held sideways shows all that's needed to row, whatever the new
       expect_playable(tab, width, height)
     }
   }
+}
+
+test "a reach is charted and tried by touch, with the river and the tools on the screen together" {
+  set_time_limit(180s)
+  (width, height) = each((360, 740), (844, 390))
+  tab = open_phone(width, height)
+  for label in ["Chart a reach", "Alder cygnet", "a1", "g6"] {
+    tab.tap(label)
+    boxes = tab.bounding_boxes(css("h1, .stage, .toolbox :is(button, input, p)"))
+    expect boxes.size == 21 and not tab.overflows_horizontally(css("html, .toolbox button"))
+    for i, box in boxes {
+      expect is_on_screen(box, width, height) and not boxes[..i].any(other => other.overlaps(box))
+    }
+  }
+
+  // The square's button lies over the place where its bird is drawn.
+  (square, bird) = (tab.bounding_box("g6"), tab.bounding_box(css("[aria-label='Cygnet A4 at g6']")))
+  expect (square.x - bird.x).abs() < square.width / 3.0
+    and (square.y - bird.y).abs() < square.height / 3.0
+
+  tab.type("Name", "Eel Pie")
+  tab.tap("Try it")
+  wait(1s)
+  for stroke in the_seven(holds: 2) {
+    expect_playable(tab, width, height)
+    for _ in 0..2 { tab.tap(button_for(stroke)) }
+  }
+
+  expect verdict(tab) == "4 birds in 9 strokes, which sets the mark."
+  expect listed(tab) == ["Eel Pie | 2 adults and 2 cygnets | 9 | 9"]
 }

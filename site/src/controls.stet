@@ -28,7 +28,7 @@ pub view Controls(is_by_touch: Bool) {
       </button>
       if play.is_trial {
         <button aria-label="Return to charting" on.click={play.chart()}>
-          <Icon name={icons.pencil_ruler}/>"Chart"
+          <Icon name={icons.arrow_left}/>"Charting"
         </button>
       } else {
         <button disabled={play.game.is_finished()} on.click={play.ask_for_hint()}>

@@ -18,11 +18,11 @@ button { touch-action: manipulation }
 .toolbox button:not(.primary) { border: 1px solid var(--rule); background: var(--sheet) }
 .toolbox button:not(.primary):enabled:hover { border-color: var(--muted-foreground) }
 input { flex: 9 1 9rem; width: auto; min-width: 0; background: var(--sheet) }
-.row { --gap: 0.4rem; flex: auto }
+.row { --gap: 0.25rem; flex: auto }
 .row button { flex: auto; padding-inline: 0.4rem }
 p { flex: 100%; min-height: 2.3em; font: 1.05rem/1.15 var(--font-heading) }
 
-.tools { flex: 100%; display: grid; grid-template-columns: repeat(auto-fit, minmax(3.3rem, 1fr)); gap: 0.25rem }
+.tools { flex: 100%; display: grid; grid-template-columns: repeat(5, 1fr); gap: 0.25rem }
 
 /* The stripe has the color of what the tool puts down. */
 .tools button {

@@ -60,6 +60,13 @@ pub view Toolbox(name: Str) {
       }
       <ToolButton tool={:remove} label="Remove"/>
     </div>
+    <p role="status">
+      if notice.words.is_empty() {
+        <span class="muted">{advice(desk.tool)}</span>
+      } else {
+        <span class="danger">{notice.words}</span>
+      }
+    </p>
     <input
       aria-label="Name"
       placeholder="Name this reach"
@@ -73,13 +80,6 @@ pub view Toolbox(name: Str) {
       </button>
       <button on.click={desk.discard()}><Icon name={icons.trash_2}/>"Discard"</button>
     </div>
-    <p role="status">
-      if notice.words.is_empty() {
-        <span class="muted">{advice(desk.tool)}</span>
-      } else {
-        <span class="danger">{notice.words}</span>
-      }
-    </p>
   </div>
 }
 

@@ -1,5 +1,5 @@
 import test_tabs { BrowserTab, css, open_tab }
-import ./helpers { figures, has_bird, open_with_saved, put, row, status }
+import ./helpers { figures, has_bird, open_with_saved, put, row, status, verdict }
 import ./layout { route }
 
 with test_tabs
@@ -91,4 +91,38 @@ test "a saved draft that can't be read is no draft" {
   tab = open_with_saved("draft", `{"name":"Ait","plan":{"surfaces":[],"boats":[],"broods":[]}}`)
   tab.click("Chart a reach")
   expect tab.value("Name") == "" and tab.count(css(".bird")) == 3
+}
+
+fn tab_to(tab: BrowserTab, label: Str) {
+  for _ in 0..40 {
+    if tab.is_focused(label) { break }
+    tab.press("tab")
+  }
+
+  expect tab.is_focused(label)
+}
+
+fn press_each(tab: BrowserTab, keys: Str) {
+  for key in keys.words() { tab.press(key) }
+}
+
+test "a reach is charted, tried and found in the list by the keys alone" {
+  set_time_limit(180s)
+  tab = open_tab("/")
+  for label in ["Chart a reach", "Alder cygnet"] {
+    tab_to(tab, label)
+    tab.press("enter")
+  }
+
+  press_each(tab, "right ".repeat(6) + "down ".repeat(5) + "enter")
+  tab_to(tab, "Name")
+  press_each(tab, "shift+e e l space shift+p i e")
+  tab_to(tab, "Try it")
+  press_each(
+    tab,
+    "enter w w right enter right enter up enter right enter down down enter right enter w",
+  )
+  expect verdict(tab) == "4 birds in 9 strokes, which sets the mark."
+  tab.press("enter")
+  expect tab.texts(css("td span[class*=field-]")) == ["Eel Pie", "2 adults and 2 cygnets", "9", "9"]
 }

@@ -47,7 +47,7 @@ pub view Roster(on.close) {
     column("birds", "Birds", sortable: false),
     column("mark", "Mark", sortable: false),
     column("best", "Best", sortable: false),
-    data_table.actions_column("Actions", width: 250),
+    data_table.actions_column("Actions", width: 280),
   ]
   live lines = own_reaches.shelf.listings.map(line_for)
   live table = data_table.table(@lines, line => line.id, @columns, query: data_table.Query {
