@@ -1,9 +1,13 @@
 // How to play.
 import widgets/dialog
 import widgets/shortcuts
+import ./charted { longest_route }
+import ./draft { longest_name }
 import ./keys
 import ./pens { largest_pen }
+import ./plan { most_adults, most_boats, most_cygnets }
 import ./reactions { alarm_range }
+import ./shelf { most_listed }
 
 pub view Rulebook(on.close) {
   <dialog.Dialog class="rulebook" aria-label="How to play" on.close={on.close()}>
@@ -17,6 +21,8 @@ pub view Rulebook(on.close) {
     <div class="pages">
       <section><Strokes/></section>
       <section><Pens/><Keys/></section>
+      <section><Charting/></section>
+      <section><Marks/></section>
     </div>
   </dialog.Dialog>
 }
@@ -61,5 +67,28 @@ view Keys() {
   <shortcuts.Sheet class="keys" commands={keys.commands}/>
   <p>
     "Press an arrow again to aim the boat's other end, and Enter to row. Tab to Hold water to see the drift first."
+  </p>
+}
+
+view Charting() {
+  <h3>"Charting a reach"</h3>
+  <p>
+    "Chart a reach opens your draft, or starts one from the reach you're on. Pick a tool, and click or tap a square. There's room for {most_boats} boats and 3 families, each of {most_adults} adults and {most_cygnets} cygnets, all afloat and on squares of their own. Undo takes back an edit. The draft is kept until you list or discard it."
+  </p>
+  <p>
+    "By the keys, Tab to a tool and press Enter. The arrows then move over the river, Enter uses the tool, and Z undoes."
+  </p>
+  <p>
+    "Try it needs a name of up to {longest_name} characters, a boat, a bird, a parent for every cygnet, and no family already in a pen. Finish the trial within {longest_route} strokes, without hints, and the draft moves to Your reaches, which holds {most_listed}."
+  </p>
+}
+
+view Marks() {
+  <h3>"Marks and links"</h3>
+  <p>
+    "Each of your reaches has a mark: the shortest finish seen so far, whether you rowed it or a link brought it. Hints follow the mark's route, and you may be able to beat it."
+  </p>
+  <p>
+    "Copy link gives you an address to send to a friend. It carries the name, the river and the mark's route, but not your best. Opening one lists its reach. One that you already have keeps its name, and takes the lower mark. Remove forgets a reach, with your best and your attempt there."
   </p>
 }

@@ -18,3 +18,16 @@ test "the rulebook says who goes first where two currents meet" {
   tab.click("How to play")
   expect tab.has_text(css("dialog"), "one that's blocked tries again after the others")
 }
+
+test "the rulebook explains charting, marks and links" {
+  tab = open_tab("/")
+  tab.click("How to play")
+  for words in [
+    "3 boats and 3 families, each of 2 adults and 4 cygnets",
+    "within 60 strokes",
+    "the shortest finish seen",
+    "Copy link",
+  ] {
+    expect tab.has_text(css("dialog"), words)
+  }
+}
