@@ -1,4 +1,5 @@
 import icons { Icon }
+import router
 import widgets/dialog
 import ./board { Board }
 import ./choices { Choices, TieOrder }
@@ -9,7 +10,9 @@ import ./helm { Helm }
 import ./book { Book }
 import ./journey { Journey }
 import ./keys
+import ./link
 import ./play
+import ./post
 import ./roster { Roster }
 import ./rulebook { Rulebook }
 import ./tally { DraftHeading, Heading, Result, Tally }
@@ -41,6 +44,15 @@ claim before own_reaches.remove(_) { dialog.confirm returned true }
 var shows_ledger = false
 var shows_roster = false
 var shows_rules = false
+
+// A link may be pasted into a tab that's already open, where a dialog would hide what it brings.
+task follow_links {
+  restart on router.fragment()
+
+  if not router.fragment().starts_with(link.prefix) { return }
+  (@shows_ledger, @shows_roster, @shows_rules) = (false, false, false)
+  post.open_link(router.fragment())
+}
 
 view Page() {
   // A device may have both a mouse and a touch screen, so this goes by the last press.

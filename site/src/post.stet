@@ -12,12 +12,7 @@ live page_address: Text = router.url.cut('#').0
 
 pub fn link_to(reach: Charted) -> Text { "{window.origin}{@page_address}#{link.write(reach)}" }
 
-task open_link {
-  restart on router.fragment()
-
-  fragment = router.fragment()
-  if not fragment.starts_with(link.prefix) { return }
-
+pub fn open_link(fragment: Str) {
   // The link leaves the address, so that neither a reload nor Back opens it again.
   router.replace(Href.on_this_site(@page_address) else "/")
   reach = link.reach_in(fragment)

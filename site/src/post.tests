@@ -76,6 +76,13 @@ test "a link acts once, and leaves a draft alone" {
   expect tab.value("Name") == "Ait"
 }
 
+test "a link that's pasted over a dialog is seen" {
+  tab = open_tab("/")
+  tab.click("Your reaches")
+  tab.visit(address_of(eel_pie()))
+  expect tab.texts(css("h2")) == ["Eel Pie"]
+}
+
 test "a full list refuses a link to a new reach, but takes a lower mark" {
   set_time_limit(120s)
   saved = shelf_text([eel_pie(mark: 60)] + List.filled_by(29, backwater))
