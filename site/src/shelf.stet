@@ -25,7 +25,10 @@ pub type Shelf {
     every j in 0..i { @listings[i].reach.plan != @listings[j].reach.plan }
   }
 
-pub Shelf is Json { omits_defaults = true }
+pub Shelf is Json {
+  omits_defaults = true
+  is_saved = true
+}
 
 pub fn Shelf.new() -> Shelf { Shelf { listings: [] } }
 
