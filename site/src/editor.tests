@@ -93,6 +93,15 @@ test "a saved draft that can't be read is no draft" {
   expect tab.value("Name") == "" and tab.count(css(".bird")) == 3
 }
 
+test "with no room to save, a draft lasts as long as the page" {
+  tab = open_tab("/")
+  tab.set_storage_full(true)
+  tab.click("Chart a reach")
+  put(tab, "Alder cygnet", "g5 g6")
+  expect tab.count(css(".bird")) == 5
+    and tab.is_visible("Your changes couldn't be saved on this device.")
+}
+
 fn tab_to(tab: BrowserTab, label: Str) {
   for _ in 0..40 {
     if tab.is_focused(label) { break }
