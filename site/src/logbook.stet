@@ -28,7 +28,7 @@ fn Logbook.salvaged(saved: Map<Text, List<Stroke>?>) -> Logbook {
 
 fn Logbook.strokes_at(self, reach: Str) -> List<Stroke> { @strokes.get(reach) else [] }
 
-// A finished attempt is in the ledger, so its reach starts afresh.
+// A finished attempt is in the ledger or on the shelf, so its reach starts afresh.
 pub fn Logbook.keep(edit self, attempt: Attempt) {
   spec played = attempt.scene.game
   claim if played.is_finished() {

@@ -164,8 +164,9 @@ fn finish_trial(draft: Draft) {
     Charted.checked(draft.name, draft.plan, @game.strokes) else panic("the trial isn't a finish")
   reception = own_reaches.add(reach)
   if own_reaches.shelf.find(reach.plan)?.reach is some(listed) {
+    // The finish stays on show, but now as one of the listed reach.
     visit(:listed(listed))
-    @attempt.rewind_to(0)
+    @attempt = Attempt(:listed(listed))
     for stroke in reach.route { @attempt.play(stroke) }
     _ = own_reaches.enter(reach.plan, reach.route)
 
