@@ -8,6 +8,9 @@ pub const rows = 6
 pub const all_squares: List<Square> =
   List.filled_by(rows * columns, i => Square { x: i % columns, y: i / columns })
 
+// The square in the same column, and as far from the other bank.
+pub fn across(square: Square) -> Square { Square { x: square.x, y: rows - 1 - square.y } }
+
 pub table Direction | dx: Int | dy: Int | degrees: Int {
   right             | 1       | 0       | 0
   down              | 0       | 1       | 90

@@ -1,11 +1,15 @@
 // A reach that a player has charted, with the route of its mark.
 import json { Json }
 import unicode
+import ./chart { across }
 import ./draft { first_lack }
 import ./game { Game, Stroke, leads_to }
 import ./plan { Plan }
 
 pub const longest_route = 60
+
+// With " flipped" after them, these make a name as long as one can be.
+const name_chars_kept = 16
 
 pub type Charted {
   pub readonly name: Text,
@@ -71,4 +75,21 @@ pub fn Charted.take_lower_mark(edit self, other: Charted) {
   claim @route == if other.route.size < old @route.size { other.route } else { old @route }
 
   if other.mark() < @mark() { @route = other.route }
+}
+
+// Ties go clockwise on either bank, so the birds may choose differently upside down. The flipped
+// route is cut short if it finishes early, and this is none if it doesn't finish.
+pub fn Charted.flipped(self) -> Charted? {
+  name = "{unicode.trim(@name.first_chars(name_chars_kept))} flipped"
+  (plan, route) = (@plan.flipped(), @route.map(flip_stroke))
+  for strokes in reverse 0..=route.size {
+    if Charted.checked(name, plan, route[..strokes]) is some(reach) { return reach }
+  }
+
+  none
+}
+
+fn flip_stroke(stroke: Stroke) -> Stroke {
+  :row(boat, to) = stroke else return :hold
+  :row(boat, across(to))
 }

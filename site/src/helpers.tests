@@ -5,7 +5,7 @@ import ./charted { Charted }
 import ./draft { Draft }
 import ./game { Game, Stroke }
 import ./layout { route }
-import ./plan { Surface, Tool }
+import ./plan { Plan, Surface, Tool }
 import ./reaches { reaches }
 import ./shelf { Shelf }
 import ./square { square }
@@ -131,6 +131,12 @@ pub fn backwater(number: Int) -> Charted {
   plan = drafted([(paints[0], "b1"), (paints[1], "c1"), (paints[2], "d1")]).plan
   Charted.checked("Backwater {number}", plan, reaches[0].best_route())
     else panic("it can't be rowed")
+}
+
+// One of the twelve, charted as it is. Runnymede's route doesn't finish upside down.
+pub fn charted_from(title: Str) -> Charted {
+  reach = reaches.first_where(it => it.name == title) else panic("no such reach")
+  Charted.checked(title, Plan(reach.start().river), reach.best_route()) else panic("no finish")
 }
 
 // From Sunbury, this charts Eel Pie and begins its trial.

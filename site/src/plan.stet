@@ -1,7 +1,7 @@
 // The start of a reach as a player charts it. Unlike a River, it may have a cygnet with no parent.
 // There's only one way to write each start, so two reaches are the same when their plans are equal.
 import json { Json }
-import ./chart { Chart, Ground, all_squares, columns, rows }
+import ./chart { Chart, Ground, across, all_squares, columns, rows }
 import ./river { Bird, Boat, Family, River }
 import ./square { Square }
 
@@ -26,6 +26,12 @@ pub Surface is Json {
   down as "v"
 }
 
+table flip_surface(surface: Surface) -> Surface {
+  :up   => :down
+  :down => :up
+  else  => surface
+}
+
 // Where a boat lies, whichever way it faces. `corner` is its left or upper end.
 pub data Berth { corner: Square, is_upright: Bool }
   where 0 <= corner.x < columns and 0 <= corner.y < rows
@@ -44,6 +50,11 @@ fn berth_of(boat: Boat) -> Berth {
     corner: Square { x: min(boat.bow.x, boat.stern.x), y: min(boat.bow.y, boat.stern.y) },
     is_upright: boat.bow.x == boat.stern.x,
   }
+}
+
+fn flip_berth(berth: Berth) -> Berth {
+  boat = berth.boat()
+  berth_of(Boat { bow: across(boat.bow), stern: across(boat.stern) })
 }
 
 // One family's birds, in the order that they were placed.
@@ -111,6 +122,18 @@ pub fn Plan.laid_out(self) -> River? {
 }
 
 pub fn Plan.river(self) -> River { @laid_out() else panic("the plan isn't fit to be rowed") }
+
+// The plan upside down. Boats and birds stay in order, so they keep their numbers and tags.
+pub fn Plan.flipped(self) -> Plan {
+  Plan {
+    surfaces: all_squares.map(across).map(from => flip_surface(@surfaces[from.y * columns + from.x])),
+    boats: @boats.map(flip_berth),
+    broods: @broods.map(brood => Brood {
+      adults: brood.adults.map(across),
+      cygnets: brood.cygnets.map(across),
+    }),
+  }
+}
 
 pub type Tool = paint(Surface) | boat(is_upright: Bool) | adult(Family) | cygnet(Family) | remove
 
