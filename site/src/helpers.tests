@@ -49,6 +49,10 @@ pub fn open_with_saved(key: Str, text: Str) -> BrowserTab {
   tab
 }
 
+pub fn all_saved(tab: BrowserTab) -> List<(Text, Text?)> {
+  tab.stored_keys(:local).map(key => (key, tab.stored(:local, key)))
+}
+
 pub fn button_for(stroke: Stroke) -> Text {
   :row(_, to) = stroke else return "Hold water"
   "Row to {to.name()}"
@@ -117,6 +121,11 @@ pub fn has_bird(tab: BrowserTab, label: Str) -> Bool {
 // The seven strokes that finish Eel Pie, after so many holds.
 pub fn the_seven(holds: Int = 0) -> List<Stroke> {
   route("hold ".repeat(holds) + "1:e4 1:f4 1:f3 1:g3 1:f4 1:g4 hold")
+}
+
+// The same strokes, for Eel Pie flipped.
+pub fn the_seven_flipped(holds: Int = 0) -> List<Stroke> {
+  route("hold ".repeat(holds) + "1:e3 1:f3 1:f4 1:g4 1:f3 1:g3 hold")
 }
 
 // Sunbury, with one more cygnet.

@@ -2,8 +2,8 @@ import codec
 import json
 import test_tabs { BrowserTab, css, open_tab }
 import ./helpers {
-  backwater, eel_pie, figures, listed, open_with_saved, row, shelf_text, status, the_seven, try_as,
-  try_eel_pie, verdict,
+  all_saved, backwater, eel_pie, figures, listed, open_with_saved, row, shelf_text, status,
+  the_seven, try_as, try_eel_pie, verdict,
 }
 
 with test_tabs
@@ -101,10 +101,6 @@ fn tampered(part: Str, replacement: Str) -> Text {
   text = json.encode(eel_pie())
   expect codec.base64_url(text) == cargo() and text.contains(part)
   codec.base64_url(text.replace(part, replacement))
-}
-
-fn all_saved(tab: BrowserTab) -> List<(Text, Text?)> {
-  tab.stored_keys(:local).map(key => (key, tab.stored(:local, key)))
 }
 
 test "a bad link gets a sentence, changes nothing saved, and leaves the page playable" {

@@ -40,14 +40,17 @@ action ask_to_remove(reach: Charted) {
 
 data Copied { name: Text, address: Text, is_on_clipboard: Bool }
 
+// What came of the last press of Copy link or Flip.
+type Report = copied(Copied) | no_room | no_finish(name: Text)
+
 pub view Roster(on.close) {
-  var copied: Copied? = none
+  var report: Report? = none
   live columns = [
     column("name", "Name", sortable: false),
     column("birds", "Birds", sortable: false),
     column("mark", "Mark", sortable: false),
     column("best", "Best", sortable: false),
-    data_table.actions_column("Actions", width: 280),
+    data_table.actions_column("Actions", width: 330),
   ]
   live lines = own_reaches.shelf.listings.map(line_for)
   live table = data_table.table(@lines, line => line.id, @columns, query: data_table.Query {
@@ -64,7 +67,22 @@ pub view Roster(on.close) {
 
     address = post.link_to(reach)
     is_on_clipboard = await Clipboard.write(address)
-    @copied = Copied { name: reach.name, address, is_on_clipboard }
+    @report = :copied(Copied { name: reach.name, address, is_on_clipboard })
+  }
+
+  fn flip(reach: Charted) {
+    flipped = reach.flipped()
+    if flipped is some(it) { _ = own_reaches.add(it) }
+
+    // Even if this route is no use upside down, the flipped reach may be listed with another.
+    if own_reaches.shelf.find(reach.plan.flipped()) is some(listing) { return row(listing.reach) }
+    @report = if flipped is none { :no_finish(reach.name) } else { :no_room }
+  }
+
+  task forget_full_list {
+    run while @report is some(:no_room) and @lines.size < most_listed
+
+    @report = none
   }
 
   <dialog.Dialog class="roster" aria-label="Your reaches" on.close={on.close()}>
@@ -92,6 +110,7 @@ pub view Roster(on.close) {
           } else if own_reaches.shelf.reach_for(line.id) is some(reach) {
             <div class="row">
               <button aria-label="Row {line.name}" on.click={row(reach)}>"Row"</button>
+              <button aria-label="Flip {line.name}" on.click={flip(reach)}>"Flip"</button>
               <button aria-label="Copy link to {line.name}" on.click={copy_link(reach)}>
                 "Copy link"
               </button>
@@ -103,18 +122,28 @@ pub view Roster(on.close) {
         }
       </data_table.Table>
     }
-    <div class="copied" class.shown={@copied is not none} role="status">
-      if @copied is some(copied) {
-        <label>
-          if copied.is_on_clipboard {
-            "The link to {copied.name} is copied."
-          } else {
-            "This browser wouldn't copy the link to {copied.name}, so here it is."
-          }
-          <input readonly value={copied.address}/>
-        </label>
-      }
+    <div class="report" class.shown={@report is not none} role="status">
+      if @report is some(report) { <Reported report={report}/> }
     </div>
     <dialog.ConfirmDialog/>
   </dialog.Dialog>
+}
+
+view Reported(report: Report) {
+  match report {
+    :copied(copied) => <label>
+      if copied.is_on_clipboard {
+        "The link to {copied.name} is copied."
+      } else {
+        "This browser wouldn't copy the link to {copied.name}, so here it is."
+      }
+      <input readonly value={copied.address}/>
+    </label>
+    :no_room => <p class="danger">
+      "Your list is full at {most_listed} reaches. Remove one, and flip it again."
+    </p>
+    :no_finish(name) => <p class="danger">
+      "{name} can't be flipped. Upside down, a bird settles a tie another way, and the mark's route doesn't finish."
+    </p>
+  }
 }
