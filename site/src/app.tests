@@ -1,5 +1,8 @@
 import test_tabs { BoundingBox, BrowserTab, css, open_tab, wait }
-import ./helpers { button_for, figures, listed, open_phone, row, status, the_seven, verdict }
+import ./helpers {
+  backwater, button_for, eel_pie, figures, listed, open_phone, row, shelf_text, status, the_seven,
+  the_seven_flipped, verdict,
+}
 import ./layout { route }
 import ./reaches { reaches }
 
@@ -182,4 +185,36 @@ test "a reach is charted and tried by touch, with the river and the tools on the
 
   expect verdict(tab) == "4 birds in 9 strokes, which sets the mark."
   expect listed(tab) == ["Eel Pie | 2 adults and 2 cygnets | 9 | 9"]
+}
+
+test "a reach is flipped and rowed by touch, and its four buttons are on the screen" {
+  set_time_limit(180s)
+  (width, height) = each((360, 740), (844, 390))
+  tab = open_phone(width, height)
+  name = "W".repeat(24)
+  tab.store(:local, "own-reaches", shelf_text([eel_pie(name: name)]))
+  tab.tap("Your reaches")
+  boxes = tab.bounding_boxes(css("td button"))
+  expect boxes.size == 4 and not tab.overflows_horizontally(css("dialog, dialog div, td button"))
+  for i, box in boxes {
+    expect is_on_screen(box, width, height) and not boxes[..i].any(other => other.overlaps(box))
+  }
+
+  tab.tap("Flip {name}")
+  wait(1s)
+  expect tab.texts(css("h2")) == ["{"W".repeat(16)} flipped"]
+  for stroke in the_seven_flipped(holds: 2) {
+    for _ in 0..2 { tab.tap(button_for(stroke)) }
+  }
+
+  expect verdict(tab) == "4 birds in 9 strokes, level with the mark."
+}
+
+test "a flip's refusal is on the screen, however long the list" {
+  set_time_limit(120s)
+  (width, height) = each((360, 740), (844, 390))
+  tab = open_phone(width, height)
+  tab.store(:local, "own-reaches", shelf_text(List.filled_by(30, backwater)))
+  for label in ["Your reaches", "Flip Backwater 15"] { tab.tap(label) }
+  expect is_on_screen(tab.bounding_box(css(".report p")), width, height)
 }

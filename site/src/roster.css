@@ -9,8 +9,9 @@ span { font: 1.02rem var(--font-heading); font-variant-numeric: lining-nums; whi
 .row { --gap: 0.3rem; flex-wrap: nowrap }
 
 /* It stays in view, however far down the list the button was. */
-.report.shown { position: sticky; bottom: 0; z-index: 2; padding-top: 0.5rem; background: var(--sheet); box-shadow: 0 2rem var(--sheet) }
+.report.shown { position: sticky; bottom: 0; z-index: 2; padding-top: 0.5rem; background: var(--sheet); box-shadow: 0 1rem var(--sheet), 0 2rem var(--sheet) }
 
 @media (width < 36rem) {
   .roster { padding-inline: 0.8rem }
+  .row button { min-width: 2.75rem; padding-inline: 0.5rem }
 }
