@@ -91,6 +91,7 @@ view Page() {
     if @shows_rules { <Rulebook on.close={@shows_rules = false}/> }
     if @shows_ledger { <Book on.close={@shows_ledger = false}/> }
     if @shows_roster { <Roster on.close={@shows_roster = false}/> }
+    <dialog.ConfirmDialog/>
   </main>
 }
 

@@ -1,6 +1,7 @@
 // The state of charting, and all that the player can do to the draft.
 import storage
 import extra/undo
+import widgets/dialog
 import ./chart { Direction, all_squares }
 import ./draft { Draft }
 import ./notice
@@ -77,7 +78,27 @@ pub fn take_back() {
   save(draft)
 }
 
-pub fn discard() {
+pub action ask_to_discard() {
+  skip if running
+
+  if await dialog.confirm(
+    "Discard your draft?",
+    detail: "Undo won't bring it back.",
+    accept: "Discard it",
+    is_destructive: true,
+  ) {
+    discard()
+  }
+}
+
+// Another tab may drop the draft meanwhile, and a yes mustn't take the one that it starts next.
+task withdraw_question {
+  run while @shown is none
+
+  ask_to_discard.stop()
+}
+
+fn discard() {
   @history.clear()
   save(none)
   close()

@@ -31,7 +31,7 @@ test "Try it says what's lacking, and a trial leaves the draft as it was" {
   put(tab, "Bank", "f4 g4")
   tab.click("Try it")
   expect status(tab) == "The Alder family is already in a pen."
-  tab.click("Discard")
+  for label in ["Discard", "Discard it"] { tab.click(label) }
   expect figures(tab) == ["0", "4", "0 of 3"]
 }
 

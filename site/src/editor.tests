@@ -62,11 +62,36 @@ test "a draft outlasts a reload and a visit elsewhere, until it's discarded" {
   for label in ["Reach 2, Shepperton", "Chart a reach"] { tab.click(label) }
   expect tab.value("Name") == "Ait" and described(tab, "b3") == "Current left, Boat 2"
 
-  tab.click("Discard")
+  for label in ["Discard", "Discard it"] { tab.click(label) }
   expect tab.texts(css("h2")) == ["Shepperton"]
   tab.reload()
   tab.click("Chart a reach")
   expect tab.value("Name") == "" and tab.texts(css(".bird")) == ["A1", "A2", "A3", "A4"]
+}
+
+test "Discard asks first, and a no keeps the draft and its Undo" {
+  tab = open_draft()
+  put(tab, "Alder cygnet", "g6")
+  tab.click("Discard")
+
+  // The charting keys don't reach the draft behind the question.
+  tab.press("z")
+  if each(true, false) { tab.click("Cancel") } else { tab.press("escape") }
+  expect has_bird(tab, "Cygnet A4 at g6")
+  tab.click("Undo")
+  expect tab.texts(css(".bird")) == ["A1", "A2", "A3"]
+
+  put(tab, "Alder cygnet", "g6")
+  for label in ["Discard", "Discard it", "Chart a reach"] { tab.click(label) }
+  expect tab.texts(css(".bird")) == ["A1", "A2", "A3"] and tab.is_disabled("Undo")
+}
+
+test "Discard's question goes when another tab drops the draft, so it can't take the next one" {
+  (first, second) = (open_draft(), open_draft())
+  first.click("Discard")
+  expect first.is_visible("Discard your draft?")
+  for label in ["Discard", "Discard it", "Chart a reach"] { second.click(label) }
+  expect not first.is_visible("Discard your draft?")
 }
 
 test "the arrows stay on the chart, and come back to it from a tool" {
@@ -85,7 +110,7 @@ test "two tabs chart one draft, and neither undoes the other's work" {
   put(first, "Bulrush adult", "i2")
   put(second, "Clover adult", "j2")
   expect first.texts(css(".bird")) == ["A1", "A2", "A3", "B1", "C1"] and first.is_disabled("Undo")
-  for label in ["Discard", "Chart a reach"] { second.click(label) }
+  for label in ["Discard", "Discard it", "Chart a reach"] { second.click(label) }
   expect first.texts(css("h2")) == ["Sunbury"]
 }
 
@@ -136,6 +161,17 @@ test "a reach is charted, tried and found in the list by the keys alone" {
   expect verdict(tab) == "4 birds in 9 strokes, which sets the mark."
   tab.press("enter")
   expect tab.texts(css("td span[class*=field-]")) == ["Eel Pie", "2 adults and 2 cygnets", "9", "9"]
+}
+
+test "a draft is discarded by the keys alone, and a second Enter by mistake keeps it" {
+  tab = open_draft()
+  tab_to(tab, "Discard")
+  press_each(tab, "enter enter")
+  expect tab.texts(css("h2")) == ["Your draft"] and tab.is_focused("Discard")
+  tab.press("enter")
+  tab_to(tab, "Discard it")
+  press_each(tab, "enter w")
+  expect figures(tab) == ["1", "4", "0 of 3"]
 }
 
 test "a reach is flipped and rowed by the keys alone, whichever button opened the list" {

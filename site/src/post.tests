@@ -83,6 +83,18 @@ test "a link that's pasted over a dialog is seen" {
   expect tab.texts(css("h2")) == ["Eel Pie"]
 }
 
+test "a link that's pasted over a question is seen, and the answer is no" {
+  tab = open_with_saved("own-reaches", shelf_text([backwater(0)]))
+  tab.click("Chart a reach")
+  tab.type("Name", "Ait")
+  for label in each("Discard", "Your reaches,Remove Backwater 0").split(',') { tab.click(label) }
+  expect tab.is_visible("Cancel")
+  tab.visit(each(address_of(backwater(0)), "/#reach=bad"))
+  expect not tab.is_visible("Cancel") and listed(tab).size == 1
+  tab.click("Chart a reach")
+  expect tab.value("Name") == "Ait"
+}
+
 test "a full list refuses a link to a new reach, but takes a lower mark" {
   set_time_limit(120s)
   saved = shelf_text([eel_pie(mark: 60)] + List.filled_by(29, backwater))

@@ -125,7 +125,6 @@ pub view Roster(on.close) {
     <div class="report" class.shown={@report is not none} role="status">
       if @report is some(report) { <Reported report={report}/> }
     </div>
-    <dialog.ConfirmDialog/>
   </dialog.Dialog>
 }
 
