@@ -73,7 +73,7 @@ view Keys() {
 view Charting() {
   <h3>"Charting a reach"</h3>
   <p>
-    "Chart a reach opens your draft, or starts one from the reach you're on. Pick a tool, and click or tap a square. There's room for {most_boats} boats and 3 families, each of {most_adults} adults and {most_cygnets} cygnets, all afloat and on squares of their own. Undo takes back an edit. The draft is kept until you list or discard it."
+    "Chart a reach opens your draft, or starts one from the reach you're on. Pick a tool, and click or tap a square. There's room for {most_boats} boats and 3 families, each of {most_adults} adults and {most_cygnets} cygnets, all afloat and on squares of their own. Undo takes back an edit. The draft is kept until you list or discard it, and Discard asks first."
   </p>
   <p>
     "By the keys, Tab to a tool and press Enter. The arrows then move over the river, Enter uses the tool, and Z undoes."
@@ -90,5 +90,8 @@ view Marks() {
   </p>
   <p>
     "Copy link gives you an address to send to a friend. It carries the name, the river and the mark's route, but not your best. Opening one lists its reach. One that you already have keeps its name, and takes the lower mark. Remove forgets a reach, with your best and your attempt there."
+  </p>
+  <p>
+    "Flip lists a reach upside down, with its mark and without a trial. Ties still go clockwise, so the birds may choose differently. If the mark's route then finishes sooner, the flip has that lower mark, and if it doesn't finish, the reach can't be flipped."
   </p>
 }

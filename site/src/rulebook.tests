@@ -19,7 +19,7 @@ test "the rulebook says who goes first where two currents meet" {
   expect tab.has_text(css("dialog"), "one that's blocked tries again after the others")
 }
 
-test "the rulebook explains charting, marks and links" {
+test "the rulebook explains charting, marks, links and flips" {
   tab = open_tab("/")
   tab.click("How to play")
   for words in [
@@ -27,6 +27,7 @@ test "the rulebook explains charting, marks and links" {
     "within 60 strokes",
     "the shortest finish seen",
     "Copy link",
+    "Flip lists a reach upside down",
   ] {
     expect tab.has_text(css("dialog"), words)
   }
