@@ -41,6 +41,9 @@ claim never uses Storage.set except [
 // No reach is removed unless the player says yes.
 claim before own_reaches.remove(_) { dialog.confirm returned true }
 
+// Nor is a draft dropped, unless its trial has just been finished.
+claim before desk.discard() { dialog.confirm returned true or own_reaches.enter called }
+
 var shows_ledger = false
 var shows_roster = false
 var shows_rules = false

@@ -4,7 +4,7 @@ import unicode
 import ./chart { across }
 import ./draft { first_lack }
 import ./game { Game, Stroke, leads_to }
-import ./plan { Plan }
+import ./plan { Plan, flips_to_another }
 
 pub const longest_route = 60
 
@@ -80,14 +80,30 @@ pub fn Charted.take_lower_mark(edit self, other: Charted) {
 // Ties go clockwise on either bank, so the birds may choose differently upside down. The flipped
 // route is cut short if it finishes early, and this is none if it doesn't finish.
 pub fn Charted.flipped(self) -> Charted? {
-  name = "{unicode.trim(@name.first_chars(name_chars_kept))} flipped"
-  (plan, route) = (@plan.flipped(), @route.map(flip_stroke))
+  spec wanted = @route.map(flip_stroke)
+  claim if result is some(it) {
+    it.plan == @plan.flipped() and it.plan != @plan and wanted.starts_with(it.route)
+  }
+
+  // A flip that can be listed is only refused, or given a lower mark, if its route calls for that.
+  claim if can_be_listed(unicode.trim(flip_name(@name)), @plan.flipped()) {
+    every strokes in 0..=wanted.size {
+      if is_finish(@plan.flipped(), wanted[..strokes]) {
+        result is some(it) and it.route.size >= strokes
+      }
+    }
+  }
+
+  proof flips_to_another(@plan)
+  (name, plan, route) = (flip_name(@name), @plan.flipped(), @route.map(flip_stroke))
   for strokes in reverse 0..=route.size {
     if Charted.checked(name, plan, route[..strokes]) is some(reach) { return reach }
   }
 
   none
 }
+
+fn flip_name(name: Str) -> Text { "{unicode.trim(name.first_chars(name_chars_kept))} flipped" }
 
 fn flip_stroke(stroke: Stroke) -> Stroke {
   :row(boat, to) = stroke else return :hold

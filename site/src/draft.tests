@@ -104,3 +104,14 @@ test "a saved draft that has a fault can't be read" {
   saved = json.encode(drafted([]))
   expect json.try_decode<Draft>(saved.replace(`"."`, `"#"`)) is none
 }
+
+test "any draft upside down has no fault, and lacks just what it did" (edits: List<(Tool, u8)>) {
+  var draft = drafted([])
+  for (tool, pick) in edits {
+    _ = draft.apply(tool, all_squares[Int(pick) % all_squares.size])
+  }
+
+  flipped = draft.plan.flipped()
+  expect flipped.fault() is none and first_lack("Ait", flipped) == first_lack("Ait", draft.plan)
+  expect flipped.birds().map(it => it.0) == draft.plan.birds().map(it => it.0)
+}

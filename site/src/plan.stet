@@ -88,6 +88,8 @@ pub fn Plan.chart(self) -> Chart { Chart.from_grounds(@surfaces.map(it => it.gro
 
 // Each bird and its square, in the order of their tags.
 pub fn Plan.birds(self) -> List<(Bird, Square)> {
+  claim result.is_empty() or any brood in @broods { brood.adults.size + brood.cygnets.size > 0 }
+
   var birds = List<(Bird, Square)>()
   for family in Family.all {
     brood = @broods[Int(family)]
@@ -125,13 +127,78 @@ pub fn Plan.river(self) -> River { @laid_out() else panic("the plan isn't fit to
 
 // The plan upside down. Boats and birds stay in order, so they keep their numbers and tags.
 pub fn Plan.flipped(self) -> Plan {
+  require @is_between_banks()
+  claim never panics
+  claim result.is_between_banks()
+  claim every y in 0..6 {
+    every x in 0..10 {
+      result.surfaces[(5 - y) * 10 + x] == match @surfaces[y * 10 + x] {
+        :up => Surface.down
+        :down => Surface.up
+        same => same
+      }
+    }
+  }
+
+  claim result.boats.size == @boats.size and every i, berth in @boats {
+    result.boats[i].is_upright == berth.is_upright
+      and result.boats[i].corner.x == berth.corner.x
+      and result.boats[i].corner.y == (if berth.is_upright { 4 } else { 5 }) - berth.corner.y
+  }
+
+  claim every i, brood in @broods {
+    are_opposite(brood.adults, result.broods[i].adults)
+      and are_opposite(brood.cygnets, result.broods[i].cygnets)
+  }
+
   Plan {
-    surfaces: all_squares.map(across).map(from => flip_surface(@surfaces[from.y * columns + from.x])),
+    surfaces: all_squares
+      .map(across)
+      .map(from => flip_surface(@surfaces[from.y * columns + from.x])),
     boats: @boats.map(flip_berth),
     broods: @broods.map(brood => Brood {
       adults: brood.adults.map(across),
       cygnets: brood.cygnets.map(across),
     }),
+  }
+}
+
+// Whether each boat and bird is within the rows, and so has a place across from it.
+fn Plan.is_between_banks(self) -> Bool {
+  @boats.all(berth => berth.boat().bow.y < rows) and @broods.all(brood => {
+    brood.adults.all(it => 0 <= it.y < rows) and brood.cygnets.all(it => 0 <= it.y < rows)
+  })
+}
+
+spec fn are_opposite(these: [Square], those: [Square]) -> Bool {
+  these.size == those.size
+    and every i, it in these { those[i].x == it.x and those[i].y + it.y == 5 }
+}
+
+pub proof fn flips_back(plan: Plan) {
+  require plan.is_between_banks()
+  claim plan.flipped().flipped() == plan
+
+  back = plan.flipped().flipped()
+  prove every y in 0..6 {
+    every x in 0..10 { back.surfaces[y * 10 + x] == plan.surfaces[y * 10 + x] }
+  }
+
+  prove every i in 0..60 { back.surfaces[i / 10 * 10 + i % 10] == plan.surfaces[i] }
+  prove back.surfaces == plan.surfaces
+  prove back.boats == plan.boats
+  prove every i in 0..3 { back.broods[i].adults == plan.broods[i].adults }
+  prove every i in 0..3 { back.broods[i].cygnets == plan.broods[i].cygnets }
+  prove back.broods == plan.broods
+}
+
+// There's no middle row, so every bird moves.
+pub proof fn flips_to_another(plan: Plan) {
+  require plan.is_between_banks(), not plan.birds().is_empty()
+  claim plan.flipped() != plan
+
+  prove any i in 0..3 {
+    plan.broods[i].adults.size > 0 or plan.broods[i].cygnets.size > 0
   }
 }
 
@@ -171,6 +238,7 @@ pub type Fault = too_many_boats | too_many_adults | too_many_cygnets | aground |
 // The first rule of charting that the plan breaks.
 pub fn Plan.fault(self) -> Fault? {
   claim (result is none) == is_sound(self)
+  claim if result is none { @is_between_banks() }
 
   if @boats.size > most_boats { return :too_many_boats }
   if @broods.any(brood => brood.adults.size > most_adults) { return :too_many_adults }
@@ -179,6 +247,11 @@ pub fn Plan.fault(self) -> Fault? {
   if not taken.all(square => chart.is_water(square)) { return :aground }
   for i, square in taken {
     if taken[..i].has(square) { return :crowded }
+  }
+
+  prove every berth in @boats { taken.has(berth.boat().bow) }
+  prove every brood in @broods {
+    every place in brood.adults + brood.cygnets { taken.has(place) }
   }
 
   none

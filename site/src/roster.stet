@@ -4,6 +4,7 @@ import extra/data_table { column }
 import widgets/dialog
 import ./charted { Charted }
 import ./commentary { adults_and_cygnets, left_out }
+import ./desk
 import ./own_reaches
 import ./play
 import ./post
@@ -43,6 +44,21 @@ data Copied { name: Text, address: Text, is_on_clipboard: Bool }
 // What came of the last press of Copy link or Flip.
 type Report = copied(Copied) | no_room | no_finish(name: Text)
 
+// Lists the flipped reach and shows it, or says why not.
+fn visit_flipped(reach: Charted) -> Report? {
+  // It saves neither the draft, nor a best, nor an attempt.
+  claim never uses Storage.set except [own_reaches.add, desk.close, play.remember_reach]
+
+  flipped = reach.flipped()
+  if flipped is some(it) { _ = own_reaches.add(it) }
+
+  // Even if this route is no use upside down, the flipped reach may be listed with another.
+  listing = own_reaches.shelf.find(reach.plan.flipped())
+    else return if flipped is none { :no_finish(reach.name) } else { :no_room }
+  play.visit(:listed(listing.reach))
+  none
+}
+
 pub view Roster(on.close) {
   var report: Report? = none
   live columns = [
@@ -71,12 +87,8 @@ pub view Roster(on.close) {
   }
 
   fn flip(reach: Charted) {
-    flipped = reach.flipped()
-    if flipped is some(it) { _ = own_reaches.add(it) }
-
-    // Even if this route is no use upside down, the flipped reach may be listed with another.
-    if own_reaches.shelf.find(reach.plan.flipped()) is some(listing) { return row(listing.reach) }
-    @report = if flipped is none { :no_finish(reach.name) } else { :no_room }
+    @report = visit_flipped(reach)
+    if @report is none { on.close() }
   }
 
   task forget_full_list {

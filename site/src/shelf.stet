@@ -112,6 +112,19 @@ pub fn Shelf.add(edit self, reach: Charted) -> Arrival {
   :again(mark)
 }
 
+// Listing a reach's flip leaves that reach's own name, mark and best.
+pub proof fn a_flip_leaves_its_original(shelf: Shelf, reach: Charted) {
+  claim if reach.flipped() is some(flipped) {
+    with_added(shelf, flipped).find(reach.plan) == shelf.find(reach.plan)
+  }
+}
+
+spec fn with_added(shelf: Shelf, reach: Charted) -> Shelf {
+  var next = shelf
+  _ = next.add(reach)
+  next
+}
+
 spec fn has_lower_mark(after: Charted, before: Charted, route: [Stroke]) -> Bool {
   after.name == before.name
     and after.plan == before.plan
