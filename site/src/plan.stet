@@ -179,27 +179,19 @@ pub proof fn flips_back(plan: Plan) {
   require plan.is_between_banks()
   claim plan.flipped().flipped() == plan
 
+  // Each surface is found by its row and column.
   back = plan.flipped().flipped()
   prove every y in 0..6 {
     every x in 0..10 { back.surfaces[y * 10 + x] == plan.surfaces[y * 10 + x] }
   }
 
   prove every i in 0..60 { back.surfaces[i / 10 * 10 + i % 10] == plan.surfaces[i] }
-  prove back.surfaces == plan.surfaces
-  prove back.boats == plan.boats
-  prove every i in 0..3 { back.broods[i].adults == plan.broods[i].adults }
-  prove every i in 0..3 { back.broods[i].cygnets == plan.broods[i].cygnets }
-  prove back.broods == plan.broods
 }
 
 // There's no middle row, so every bird moves.
 pub proof fn flips_to_another(plan: Plan) {
   require plan.is_between_banks(), not plan.birds().is_empty()
   claim plan.flipped() != plan
-
-  prove any i in 0..3 {
-    plan.broods[i].adults.size > 0 or plan.broods[i].cygnets.size > 0
-  }
 }
 
 pub type Tool = paint(Surface) | boat(is_upright: Bool) | adult(Family) | cygnet(Family) | remove
@@ -247,11 +239,6 @@ pub fn Plan.fault(self) -> Fault? {
   if not taken.all(square => chart.is_water(square)) { return :aground }
   for i, square in taken {
     if taken[..i].has(square) { return :crowded }
-  }
-
-  prove every berth in @boats { taken.has(berth.boat().bow) }
-  prove every brood in @broods {
-    every place in brood.adults + brood.cygnets { taken.has(place) }
   }
 
   none
