@@ -41,3 +41,40 @@ These look deliberate, but could hurt a player.
 - With storage really full, or blocked, the page said so and played on. With it full, the draft outlasted two finished trials and a reload.
 - Undo after Back spared another tab's edits. Keys didn't reach the game through a dialog, or from the Name field. A double press on Discard dropped nothing, by mouse or at six sizes of phone.
 - With 18 birds and three boats, a hint took 0.7 s, or 2 s with the processor slowed four times. At 640 by 330, that reach's result and a name of 24 wide letters fitted, and so did long news of three families.
+
+## 2027-01-08, a second review, at ccaa63b
+
+The code is as it was for the review above, so its findings stand. This one looked at imprecise fingers, double presses, keyboards, small screens and the largest saves.
+
+### Bugs
+
+Each was seen in the built page, in Chromium with emulated touch. No real phone was tried.
+
+**1. A tap that just misses a boat rows it, with no forecast.**
+
+- Input: by touch at 360 by 740, go to Shepperton, where boat 1 is picked. Tap for boat 2, but land 5 pixels below it, in f4, where there's no arrow. Let the finger move 1 pixel sideways before it lifts.
+- Right: boat 2 is picked, or nothing happens, and Strokes stays 0. Nothing was dragged, and no stroke was forecast beforehand. README.md gives only those two ways for a finger to row, and says that "a finger rows just what it pulls".
+- Seen: boat 2 rows to f4, Strokes is 1, and the stroke is saved. That happened in 10 of 10 tries, and at 844 by 390 too. It happens up to 7 pixels from the boat, or 14 with a broad finger, where a square is 32. A finger that's perfectly still only picks the boat, and taps on arrows were always right. Undo takes the stroke back.
+
+**2. On a narrow phone, the result's card collides with the buttons under the river.** This is minor.
+
+- Input: by touch at 320 by 568, finish Sunbury by e4, f4, g4 and a hold.
+- Right: "On to Shepperton" can be read and tapped anywhere, and Undo can be reached, as at 360 wide.
+- Seen: the disabled Hold water is drawn over the word "On", and a tap there does nothing. The card hides all of Undo and Restart, so a finger can't take back the last stroke, and a tap where Undo was goes to Shepperton. Six of the twelve do this, and so does Eel Pie. At 344 wide, the card still hides most of Undo at Eel Pie.
+
+### For the owner to decide
+
+- **A slow double tap on Remove can answer its own question.** With five reaches at 412 by 915, "Remove it" appears over the right end of the third line's Remove. Two taps there, 300 ms or more apart, removed the reach for good. At 250 ms or less the second was ignored. The two buttons also overlap on one line at 360, 375 and 390 wide.
+- **A trial that's finished on a full list isn't listed once there's room.** Finish one with 30 listed, and then remove a reach. The card still says "your list is full at 30 reaches", and "Back to the draft" drops the finish, so it has to be rowed again. Undo and the last stroke again does list it, but nothing says so.
+- **Copy link passes on whatever follows "?" in the sender's address.** Open the page at `/?fbclid=SECRET`, as a link from a social site would, and the copied link has `?fbclid=SECRET` in it. README.md lists only the name, the river and the route.
+- **The letter keys need a Latin layout.** On a Russian one, the W key doesn't hold water.
+
+### What else was tried, and held
+
+- About 3,000 random steps by mouse, touch and keys, among reaches, drafts, trials, dialogs and links, with the phone turned now and then, gave no panic. There were 148 reloads, and each one in an unfinished attempt or a draft brought back the same river.
+- With 29 reaches of 18 birds and a mark of 60 listed, the page loaded in 0.4 s and flipped one in 0.3 s, or 2 s and 1 s with the processor slowed four times. Such a link has 1,700 characters. An attempt of 2,000 strokes resumed in 0.7 s.
+- A double press on "Discard it" or "Row it again" didn't reach the button that took its place. Quick taps on squares, arrows and Undo were all taken. Holding Enter on the last stroke didn't skip the result.
+- The keys went on working after the focused button was disabled or removed, and with capitals. Japanese composition and typing in the middle of a name worked.
+- A link that arrived during a trial, or under Remove's question, was shown, and spared the draft and the list. Back and Forward didn't open it again. One with a full stop or a bracket stuck to its end got the sentence.
+- A trial of 60 strokes was listed, and one of 61 wasn't. Two saved bests of 4,294,967,295 added up, and entries for unknown reaches were kept.
+- Dark mode, forced colors while charting, and 568 by 320 were readable. From 360 to 412 wide, and at 667 by 375, no result of the twelve covered a button.
