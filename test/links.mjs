@@ -54,8 +54,32 @@ async function two_links_for_the_last_place(open_tab) {
   for (const tab of tabs) await expect("the list", () => listed(tab), lines)
 }
 
+// The other tab here stands for one whose turn is over, but whose save is slow to arrive.
+async function a_save_on_its_way(open_tab) {
+  const [other, tab] = [await open_tab("/elsewhere"), await open_tab()]
+  await other.run(saves => {
+    navigator.locks.request("own-reaches save 1", () => new Promise(() => {}))
+    navigator.locks.request("own-reaches", async () => {
+      while ((await navigator.locks.query()).pending.length === 0);
+      setTimeout(() => Object.assign(localStorage, saves), 300)
+    })
+  }, { "own-reaches": JSON.stringify({ listings: [{ reach: eel_pie_flipped }] }), "own-reaches-saves": "1" })
+  await tab.visit(link_to(eel_pie))
+  await expect("the list", () => listed(tab), [eel_pie, eel_pie_flipped].map(new_line))
+}
+
+async function a_turn_that_never_ends(open_tab) {
+  const other = await open_tab("/elsewhere")
+  await other.run(() => void navigator.locks.request("own-reaches", () => new Promise(() => {})))
+  const tab = await open_tab(link_to(eel_pie))
+  await tab.reload()
+  await expect("the tab's reach", () => shown(tab), ["Eel Pie", "0"])
+}
+
 await run_cases([
   ["two links are both listed, and one that's removed stays removed", two_links],
   ["five links leave the twenty that were listed as they were", five_links_with_room],
   ["of two links, one gets the last place and the other a sentence", two_links_for_the_last_place],
+  ["a link waits for a save that its tab hasn't heard of yet", a_save_on_its_way],
+  ["a link that's waiting outlasts a reload, and a tab that's frozen in its turn", a_turn_that_never_ends],
 ])

@@ -17,6 +17,7 @@ import ./roster { Roster }
 import ./rulebook { Rulebook }
 import ./tally { DraftHeading, Heading, Result, Tally }
 import ./own_reaches
+import ./turns
 
 // Whatever the player does, the ledger is only written for a finished attempt.
 claim before play.enter_in_ledger(attempt) { attempt.scene.game.is_finished() }
@@ -36,10 +37,11 @@ claim never uses Storage.set except [
   own_reaches.enter,
   own_reaches.log,
   own_reaches.remove,
+  turns.in_turn,
 ]
 
 // No reach is removed unless the player says yes.
-claim before own_reaches.remove(_) { dialog.confirm returned true }
+claim before own_reaches.remove(_, _) { dialog.confirm returned true }
 
 // Nor is a draft dropped, unless its trial has just been finished.
 claim before desk.discard() { dialog.confirm returned true or own_reaches.enter called }

@@ -6,8 +6,9 @@ import ./game { Stroke }
 import ./logbook { Logbook }
 import ./plan { Plan }
 import ./shelf { Arrival, Shelf }
+import ./turns { Turn, list_key }
 
-live saved_shelf = storage.slot("own-reaches", Shelf(), from_text: Shelf.from_text)
+live saved_shelf = storage.slot(list_key, Shelf(), from_text: Shelf.from_text)
 live saved_logbook = storage.slot("own-logbook", Logbook(), from_text: Logbook.from_text)
 
 pub live shelf = @saved_shelf.value
@@ -15,16 +16,16 @@ pub live logbook = @saved_logbook.value
 pub live is_damaged = @saved_shelf.is_unreadable or @shelf.is_salvaged
 pub live is_saved = not @saved_shelf.has_failed
 
-pub fn add(reach: Charted) -> Arrival { @saved_shelf.change(it => it.add(reach)) }
+pub fn add(_turn: Turn, reach: Charted) -> Arrival { @saved_shelf.change(it => it.add(reach)) }
 
 // Returns the mark as it stood before this finish.
-pub fn enter(plan: Plan, route: [Stroke]) -> Int? {
+pub fn enter(_turn: Turn, plan: Plan, route: [Stroke]) -> Int? {
   @saved_shelf.change(it => it.enter(plan, route))
 }
 
 pub fn log(attempt: Attempt) { @saved_logbook.change(it => it.keep(attempt)) }
 
-pub fn remove(plan: Plan) {
+pub fn remove(_turn: Turn, plan: Plan) {
   @saved_shelf.change(it => it.remove(plan))
   @saved_logbook.change(it => it.forget(plan.key()))
 }

@@ -13,6 +13,7 @@ import ./notice
 import ./own_reaches
 import ./reaches { reaches }
 import ./shelf { Arrival, Listing }
+import ./turns { Turn, in_turn }
 import ./venue { Venue }
 
 live saved_ledger = storage.slot("ledger", Ledger(), from_text: Ledger.from_text)
@@ -21,8 +22,12 @@ live saved_logbook = storage.slot("logbook", Logbook(), from_text: Logbook.from_
 // This is only read as the page opens, so that another tab can't change the reach under the player.
 live last_visited = storage.slot("reach", "")
 
+// The reach that a link brought to this tab, until it goes to another. Tabs that were opened
+// together each come back to their own after a reload.
+live linked = storage.slot("linked-reach", "", area: :session)
+
 // The reach to come back to after a trial.
-var mooring = venue_for(@last_visited.value)
+var mooring = venue_for(if @linked.value.is_empty() { @last_visited.value } else { @linked.value })
 var attempt = resumed(@mooring)
 
 pub var chosen_boat = 0
@@ -85,7 +90,16 @@ pub fn visit(place: Venue) {
   remember_reach()
 }
 
-fn remember_reach() { @last_visited.set(@venue.key()) }
+pub fn visit_linked(reach: Charted) {
+  visit(:listed(reach))
+  remember_reach(is_linked: true)
+}
+
+fn remember_reach(is_linked: Bool = false) {
+  key = @venue.key()
+  @last_visited.set(key)
+  if is_linked { @linked.set(key) } else if @linked.value != key { @linked.set("") }
+}
 
 pub fn chart() {
   forget_plans()
@@ -130,18 +144,36 @@ pub fn look_away(stroke: Stroke) {
 
 pub fn take_stroke(stroke: Stroke) {
   if not can_take(stroke) { return }
+  if @venue is not :thames(_) and @game.after(stroke).is_finished() {
+    return finish_own_reach(copy @attempt, stroke)
+  }
+
+  advance(stroke)
+  if @game.is_finished() { enter_in_ledger(copy @attempt) }
+}
+
+fn advance(stroke: Stroke) {
   forget_plans()
   @history.change(edit @attempt, it => it.play(stroke))
-
-  // This comes first, since a trial's finish mustn't be logged over a listed reach's attempt.
   log_attempt()
-  if not @game.is_finished() { return }
-  match copy @venue {
-    :thames(_) => enter_in_ledger(copy @attempt)
-    :listed(reach) => @attempt.arrival =
-      own_reaches.enter(reach.plan, copy @game.strokes).map(mark => Arrival.again(mark))
-    :trial(draft) => finish_trial(draft)
-  }
+}
+
+// The last stroke waits for the tab's turn too, so that no finish is shown before it's entered.
+action finish_own_reach(before: Attempt, stroke: Stroke) {
+  queue if running
+
+  await in_turn(turn => {
+    if @attempt != before { return }
+
+    // This comes first, since a trial's finish mustn't be logged over a listed reach's attempt.
+    advance(stroke)
+    if before.venue is :listed(reach) {
+      mark = own_reaches.enter(turn, reach.plan, copy @game.strokes)
+      @attempt.arrival = mark.map(it => Arrival.again(it))
+    } else if before.venue is :trial(draft) {
+      finish_trial(turn, draft)
+    }
+  })
 }
 
 // Another tab may have gone elsewhere since, so this marks the reach too.
@@ -158,17 +190,17 @@ fn log_attempt() {
 
 fn keep_in_logbook(current: Attempt) { @saved_logbook.change(it => it.keep(current)) }
 
-fn finish_trial(draft: Draft) {
+fn finish_trial(turn: Turn, draft: Draft) {
   if @game.strokes.size > longest_route { return }
   reach =
     Charted.checked(draft.name, draft.plan, @game.strokes) else panic("the trial isn't a finish")
-  reception = own_reaches.add(reach)
+  reception = own_reaches.add(turn, reach)
   if own_reaches.shelf.find(reach.plan)?.reach is some(listed) {
     // The finish stays on show, but now as one of the listed reach.
     visit(:listed(listed))
     @attempt = Attempt(:listed(listed))
     for stroke in reach.route { @attempt.play(stroke) }
-    _ = own_reaches.enter(reach.plan, reach.route)
+    _ = own_reaches.enter(turn, reach.plan, reach.route)
 
     // If the list couldn't be saved, the draft is all that will outlast the page.
     if own_reaches.is_saved { desk.discard_if_still(draft) }

@@ -7,19 +7,30 @@ import ./notice
 import ./own_reaches
 import ./play
 import ./shelf { most_listed }
+import ./turns { Turn, in_turn }
 
 live page_address: Text = router.url.cut('#').0
 
 pub fn link_to(reach: Charted) -> Text { "{window.origin}{@page_address}#{link.write(reach)}" }
 
-pub fn open_link(fragment: Str) {
-  // The link leaves the address, so that neither a reload nor Back opens it again.
-  router.replace(Href.on_this_site(@page_address) else "/")
-  reach = link.reach_in(fragment)
-    else return notice.say("This link doesn't hold a reach that can be rowed.")
-  _ = own_reaches.add(reach)
+pub action open_link(fragment: Text) {
+  queue if running
+
+  if link.reach_in(fragment) is some(reach) {
+    await in_turn(turn => take_in(turn, reach))
+  } else {
+    notice.say("This link doesn't hold a reach that can be rowed.")
+  }
+
+  // Once it's answered, the link leaves the address, so that neither a reload nor Back opens it
+  // again.
+  if router.fragment() == fragment { router.replace(Href.on_this_site(@page_address) else "/") }
+}
+
+fn take_in(turn: Turn, reach: Charted) {
+  _ = own_reaches.add(turn, reach)
   if own_reaches.shelf.find(reach.plan) is some(listing) {
-    play.visit(:listed(listing.reach))
+    play.visit_linked(listing.reach)
   } else {
     notice.say("Your list is full at {most_listed} reaches. Remove one, and open the link again.")
   }

@@ -76,6 +76,16 @@ test "a link acts once, and leaves a draft alone" {
   expect tab.value("Name") == "Ait"
 }
 
+test "a link's tab comes back to its own reach after a reload, until it has gone to another" {
+  (first, second) = (open_tab(address_of(eel_pie())), open_tab(address_of(backwater(0))))
+  first.click("Row to e4")
+  for tab in [second, first] { tab.reload() }
+  expect first.texts(css("h2")) == ["Eel Pie"] and second.texts(css("h2")) == ["Backwater 0"]
+  second.click("Reach 2, Shepperton")
+  second.reload()
+  expect second.texts(css("h2")) == ["Shepperton"]
+}
+
 test "a link that's pasted over a dialog is seen" {
   tab = open_tab("/")
   tab.click("Your reaches")

@@ -9,6 +9,7 @@ import ./own_reaches
 import ./play
 import ./post
 import ./shelf { Listing, most_listed }
+import ./turns { Turn, in_turn }
 
 // `id` is the plan's key, since names may repeat.
 pub data Line { name: Text, birds: Text, mark: Int, best: Int?, id: Text }
@@ -35,7 +36,7 @@ action ask_to_remove(reach: Charted) {
     accept: "Remove it",
     is_destructive: true,
   ) {
-    own_reaches.remove(reach.plan)
+    await in_turn(turn => own_reaches.remove(turn, reach.plan))
   }
 }
 
@@ -45,12 +46,12 @@ data Copied { name: Text, address: Text, is_on_clipboard: Bool }
 type Report = copied(Copied) | no_room | no_finish(name: Text)
 
 // Lists the flipped reach and shows it, or says why not.
-fn visit_flipped(reach: Charted) -> Report? {
+fn visit_flipped(turn: Turn, reach: Charted) -> Report? {
   // It saves neither the draft, nor a best, nor an attempt.
   claim never uses Storage.set except [own_reaches.add, desk.close, play.remember_reach]
 
   flipped = reach.flipped()
-  if flipped is some(it) { _ = own_reaches.add(it) }
+  if flipped is some(it) { _ = own_reaches.add(turn, it) }
 
   // Even if this route is no use upside down, the flipped reach may be listed with another.
   listing = own_reaches.shelf.find(reach.plan.flipped())
@@ -86,8 +87,10 @@ pub view Roster(on.close) {
     @report = :copied(Copied { name: reach.name, address, is_on_clipboard })
   }
 
-  fn flip(reach: Charted) {
-    @report = visit_flipped(reach)
+  action flip(reach: Charted) {
+    skip if running
+
+    await in_turn(turn => @report = visit_flipped(turn, reach))
     if @report is none { on.close() }
   }
 
