@@ -94,6 +94,15 @@ test "Discard's question goes when another tab drops the draft, so it can't take
   expect not first.is_visible("Discard your draft?")
 }
 
+test "Discard's question goes when another tab changes the draft, and can be asked again" {
+  (first, second) = (open_draft(), open_draft())
+  first.click("Discard")
+  put(second, "Bank", "j3")
+  expect not first.is_visible("Discard your draft?") and described(first, "j3") == "Bank"
+  for label in ["Discard", "Discard it", "Chart a reach"] { first.click(label) }
+  expect described(first, "j3") == "Current left"
+}
+
 test "the arrows stay on the chart, and come back to it from a tool" {
   tab = open_draft()
   for key in "up left down right".words() { tab.press(key) }
