@@ -13,6 +13,10 @@ const no_draft: Draft? = none
 
 live saved_draft = storage.slot("draft", no_draft, on.outside_change: follow_other_tab())
 
+// How often the draft has been changed or dropped. A tab that was frozen meanwhile can't tell that
+// from the draft, which may look the same again.
+live saved_edition = storage.slot("draft-edition", u32(0))
+
 // Each tab has its own, so that a reload comes back to charting only where it was going on.
 live saved_is_open = storage.slot("charting", false, area: :session)
 
@@ -81,19 +85,19 @@ pub fn take_back() {
 pub action ask_to_discard() {
   skip if running
 
-  if await dialog.confirm(
+  (draft, edition) = (copy @shown, copy @saved_edition.value)
+  is_yes = await dialog.confirm(
     "Discard your draft?",
     detail: "Undo won't bring it back.",
     accept: "Discard it",
     is_destructive: true,
-  ) {
-    discard()
-  }
+  )
+  if is_yes and newest() == draft and @saved_edition.value == edition { discard() }
 }
 
-// Another tab may drop the draft meanwhile, and a yes mustn't take the one that it starts next.
+// The question is only about the draft as it was when it was asked.
 task withdraw_question {
-  run while @shown is none
+  restart on @shown, @saved_edition.value
 
   ask_to_discard.stop()
 }
@@ -111,11 +115,13 @@ pub fn discard_if_still(tried: Draft) {
 
 // This tab may not have heard of another's change yet.
 fn newest() -> Draft? {
+  @saved_edition.read_again()
   @saved_draft.read_again()
   @saved_draft.value
 }
 
 fn save(draft: Draft?) {
   notice.clear()
+  if draft != @saved_draft.value { @saved_edition.change(it => it = it +% 1) }
   @saved_draft.set(draft)
 }

@@ -25,7 +25,10 @@ pub fn enter(_turn: Turn, plan: Plan, route: [Stroke]) -> Int? {
 
 pub fn log(attempt: Attempt) { @saved_logbook.change(it => it.keep(attempt)) }
 
-pub fn remove(_turn: Turn, plan: Plan) {
-  @saved_shelf.change(it => it.remove(plan))
-  @saved_logbook.change(it => it.forget(plan.key()))
+pub fn remove(_turn: Turn, reach: Charted) {
+  // Another tab may have removed it already, and listed its river under another name.
+  @saved_shelf.read_again()
+  if not @shelf.lists(reach) { return }
+  @saved_shelf.change(it => it.remove(reach.plan))
+  @saved_logbook.change(it => it.forget(reach.plan.key()))
 }

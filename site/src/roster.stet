@@ -26,18 +26,28 @@ fn line_for(listing: Listing) -> Line {
   }
 }
 
+var asked_about: Charted? = none
+
 action ask_to_remove(reach: Charted) {
   skip if running
 
-  detail = "Your best and any unfinished attempt there will be forgotten too."
-  if await dialog.confirm(
+  @asked_about = reach
+  is_yes = await dialog.confirm(
     "Remove {reach.name}?",
-    detail: detail,
+    detail: "Your best and any unfinished attempt there will be forgotten too.",
     accept: "Remove it",
     is_destructive: true,
-  ) {
-    await in_turn(turn => own_reaches.remove(turn, reach.plan))
-  }
+  )
+  @asked_about = none
+  if is_yes { await in_turn(turn => own_reaches.remove(turn, reach)) }
+}
+
+// Another tab may remove the reach meanwhile.
+task withdraw_question {
+  run while @asked_about is some(reach) and not own_reaches.shelf.lists(reach)
+
+  ask_to_remove.stop()
+  @asked_about = none
 }
 
 data Copied { name: Text, address: Text, is_on_clipboard: Bool }

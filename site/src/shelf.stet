@@ -72,6 +72,9 @@ fn Shelf.place_of(self, plan: Plan) -> Int? { @listings.find_where(it => it.reac
 
 pub fn Shelf.find(self, plan: Plan) -> Listing? { @listings[try @place_of(plan)] }
 
+// Whether it's still listed under this name, whatever its mark is now.
+pub fn Shelf.lists(self, reach: Charted) -> Bool { @find(reach.plan)?.reach.name == reach.name }
+
 pub fn Shelf.reach_for(self, key: Str) -> Charted? {
   @listings.first_where(it => it.reach.plan.key() == key)?.reach
 }
