@@ -123,6 +123,20 @@ test "two tabs chart one draft, and neither undoes the other's work" {
   expect first.texts(css("h2")) == ["Sunbury"]
 }
 
+test "a tab that has lost its draft isn't pulled out of its game by the next one" {
+  first = open_draft()
+  first.store(
+    :local,
+    "draft",
+    each(none, some("null"), some("damaged")),
+    is_heard: each(true, false),
+  )
+  first.reload()
+  first.click("Row to e4")
+  _ = open_draft()
+  expect first.texts(css("h2")) == ["Sunbury"] and figures(first)[0] == "1"
+}
+
 test "a saved draft that can't be read is no draft" {
   tab = open_with_saved("draft", `{"name":"Ait","plan":{"surfaces":[],"boats":[],"broods":[]}}`)
   tab.click("Chart a reach")
