@@ -31,9 +31,13 @@ pub live shown: Draft? = if @saved_is_open.value { @saved_draft.value } else { n
 pub live can_undo = @history.can_undo()
 
 // Undo would erase the other tab's work.
-fn follow_other_tab() {
-  @history.clear()
-  if @saved_draft.value is none { close() }
+fn follow_other_tab() { @history.clear() }
+
+// Another tab may have dropped the draft, even before this page was loaded.
+task close_without_draft {
+  run while @saved_is_open.value and @saved_draft.value is none
+
+  close()
 }
 
 // `start` is only used if there's no draft.
