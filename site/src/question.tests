@@ -1,7 +1,7 @@
-// A yes drops only what it was asked about.
-import test_tabs { BrowserTab, open_tab }
+// A yes drops only what it was asked about, and is never the double tap that raised the question.
+import test_tabs { BoundingBox, BrowserTab, css, open_tab, wait }
 import ./charted { Charted }
-import ./helpers { backwater, eel_pie, open_with_saved, put, shelf_text }
+import ./helpers { backwater, eel_pie, listed, open_phone, open_with_saved, put, shelf_text }
 
 with test_tabs
 
@@ -91,4 +91,57 @@ test "a yes removes just the reach that it names, if that's still listed" {
   if is_heard { expect tab.is_visible("Remove it") == is_listed }
   if tab.is_visible("Remove it") { tab.click("Remove it") }
   expect tab.stored(:local, "own-reaches") == shelf_text(reaches[if is_listed { 1 } else { 0 }..])
+}
+
+// A place in the window.
+data Spot { x: F64, y: F64 }
+
+// The point just inside `box` that's nearest to the middle of `other`.
+fn nearest(box: BoundingBox, other: BoundingBox) -> Spot {
+  Spot {
+    x: (other.x + other.width / 2.0).clamp(box.x + 4.0, box.x + box.width - 4.0),
+    y: (other.y + other.height / 2.0).clamp(box.y + 4.0, box.y + box.height - 4.0),
+  }
+}
+
+fn Spot.is_in(self, box: BoundingBox) -> Bool {
+  box.x < @x < box.x + box.width and box.y < @y < box.y + box.height
+}
+
+fn tap_at(tab: BrowserTab, target: Str, spot: Spot) {
+  box = tab.bounding_box(target)
+  tab.finger_down(target, spot.x - box.x, spot.y - box.y)
+  tab.finger_up()
+}
+
+// Where the yes will be once `button` is pressed.
+fn place_of_yes(tab: BrowserTab, button: Str) -> BoundingBox {
+  tab.tap(button)
+  wait(1s)
+  yes = tab.bounding_box(css(".confirm .danger"))
+  tab.press("escape")
+  wait(1s)
+  yes
+}
+
+fn open_five(width: Int, height: Int) -> BrowserTab {
+  tab = open_phone(width, height)
+  tab.store(:local, "own-reaches", shelf_text(List.filled_by(5, backwater)))
+  tab
+}
+
+test "a slow double tap on Remove removes nothing, and a tap clear of that spot does" {
+  set_time_limit(120s)
+  tab = open_five(412, 915)
+  tab.tap("Your reaches")
+  button = "Remove Backwater 2"
+  yes = place_of_yes(tab, button)
+  spot = nearest(tab.bounding_box(button), yes)
+  tap_at(tab, button, spot)
+  wait(each(300ms, 400ms, 900ms))
+  tap_at(tab, "Remove it", spot)
+  expect tab.is_visible("Remove it")
+  tap_at(tab, "Remove it", Spot { x: yes.x + yes.width - 10.0, y: spot.y })
+  tab.click("Close")
+  expect listed(tab).size == 4
 }
