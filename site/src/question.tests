@@ -1,7 +1,9 @@
 // A yes drops only what it was asked about, and is never the double tap that raised the question.
 import test_tabs { BoundingBox, BrowserTab, css, open_tab, wait }
 import ./charted { Charted }
-import ./helpers { backwater, eel_pie, listed, open_phone, open_with_saved, put, shelf_text }
+import ./helpers {
+  all_saved, backwater, eel_pie, listed, open_phone, open_with_saved, put, shelf_text,
+}
 
 with test_tabs
 
@@ -142,6 +144,87 @@ test "a slow double tap on Remove removes nothing, and a tap clear of that spot 
   tap_at(tab, "Remove it", spot)
   expect tab.is_visible("Remove it")
   tap_at(tab, "Remove it", Spot { x: yes.x + yes.width - 10.0, y: spot.y })
+  tab.click("Close")
+  expect listed(tab).size == 4
+}
+
+fn press_at(tab: BrowserTab, target: Str, spot: Spot, is_by_touch: Bool) {
+  if is_by_touch { return tap_at(tab, target, spot) }
+  box = tab.bounding_box(target)
+  tab.point_at(target, spot.x - box.x, spot.y - box.y)
+  tab.pointer_down()
+  tab.pointer_up()
+}
+
+// Presses `button` twice, as near to the yes as it can. The second press strays toward the yes by
+// `stray` pixels. Returns whether it came down on it.
+fn press_twice(tab: BrowserTab, button: Str, is_by_touch: Bool, stray: F64) -> Bool {
+  yes = place_of_yes(tab, button)
+  first = nearest(tab.bounding_box(button), yes)
+  second = Spot { ..first, y: first.y + if first.y < yes.y { stray } else { -stray } }
+  press_at(tab, button, first, is_by_touch)
+  wait(900ms)
+  if second.is_in(tab.bounding_box(css(".confirm"))) {
+    press_at(tab, css(".confirm"), second, is_by_touch)
+  }
+
+  wait(1s)
+  if tab.is_visible("Cancel") { tab.press("escape") }
+  second.is_in(yes)
+}
+
+test "no double press on Remove is a yes, on any line and at any size" {
+  set_time_limit(240s)
+  (is_by_touch, stray) = each((true, 0.0), (true, 9.0), (false, 0.0))
+  tab = open_five(360, 740)
+  saved = all_saved(tab)
+  tab.tap("Your reaches")
+  var hits = 0
+  for (width, height) in [(320, 568), (360, 740), (390, 844), (412, 915), (667, 375), (844, 390)] {
+    tab.resize(width, height)
+    for line in 0..5 {
+      if press_twice(tab, "Remove Backwater {line}", is_by_touch, stray) { hits += 1 }
+      expect all_saved(tab) == saved
+    }
+  }
+
+  expect hits > 0
+}
+
+test "no double press on Discard is a yes, at any size" {
+  set_time_limit(240s)
+  (is_by_touch, stray) = each((true, 0.0), (true, 9.0), (false, 0.0))
+  tab = open_phone()
+  tab.tap("Chart a reach")
+  saved = all_saved(tab)
+  var hits = 0
+  for (width, height) in [
+    (320, 568), (360, 740), (412, 915), (412, 1400), (568, 320), (600, 470), (667, 375), (844, 390),
+  ] {
+    tab.resize(width, height)
+    if press_twice(tab, "Discard", is_by_touch, stray) { hits += 1 }
+    expect all_saved(tab) == saved
+  }
+
+  expect hits > 0
+}
+
+test "a tap on the same spot is a yes once a second has passed, and the keys needn't wait" {
+  set_time_limit(120s)
+  tab = open_five(412, 915)
+  tab.tap("Your reaches")
+  button = "Remove Backwater 2"
+  yes = place_of_yes(tab, button)
+  spot = nearest(tab.bounding_box(button), yes)
+  tap_at(tab, button, spot)
+  if each(true, false) {
+    wait(1100ms)
+    tap_at(tab, "Remove it", spot)
+  } else {
+    wait(600ms)
+    tab.press_in("Remove it", "enter")
+  }
+
   tab.click("Close")
   expect listed(tab).size == 4
 }
