@@ -13,6 +13,7 @@ import ./keys
 import ./link
 import ./play
 import ./post
+import ./question { Question }
 import ./roster { Roster }
 import ./rulebook { Rulebook }
 import ./tally { DraftHeading, Heading, Result, Tally }
@@ -45,6 +46,9 @@ claim before own_reaches.remove(_, _) { dialog.confirm returned true }
 
 // Nor is a draft dropped, unless its trial has just been finished.
 claim before desk.discard() { dialog.confirm returned true or own_reaches.enter called }
+
+// Every question is asked in the way that ignores a double tap.
+claim never uses dialog.confirm except [question.ask]
 
 var shows_ledger = false
 var shows_roster = false
@@ -96,7 +100,7 @@ view Page() {
     if @shows_rules { <Rulebook on.close={@shows_rules = false}/> }
     if @shows_ledger { <Book on.close={@shows_ledger = false}/> }
     if @shows_roster { <Roster on.close={@shows_roster = false}/> }
-    <dialog.ConfirmDialog/>
+    <Question/>
   </main>
 }
 

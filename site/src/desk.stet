@@ -1,11 +1,11 @@
 // The state of charting, and all that the player can do to the draft.
 import storage
 import extra/undo
-import widgets/dialog
 import ./chart { Direction, all_squares }
 import ./draft { Draft }
 import ./notice
 import ./plan { Tool }
+import ./question
 import ./river { River }
 import ./square { Square }
 
@@ -86,15 +86,15 @@ pub fn take_back() {
   save(draft)
 }
 
-pub action ask_to_discard() {
+pub action ask_to_discard(click: PointerEvent) {
   skip if running
 
   (draft, edition) = (copy @shown, copy @saved_edition.value)
-  is_yes = await dialog.confirm(
+  is_yes = await question.ask(
+    click,
     "Discard your draft?",
-    detail: "Undo won't bring it back.",
-    accept: "Discard it",
-    is_destructive: true,
+    "Undo won't bring it back.",
+    "Discard it",
   )
   if is_yes and newest() == draft and @saved_edition.value == edition { discard() }
 }

@@ -78,7 +78,7 @@ pub view Toolbox(name: Str) {
       <button disabled={not desk.can_undo} on.click={desk.take_back()}>
         <Icon name={icons.undo_2}/>"Undo"
       </button>
-      <button on.click={desk.ask_to_discard()}><Icon name={icons.trash_2}/>"Discard"</button>
+      <button on.click={desk.ask_to_discard(event)}><Icon name={icons.trash_2}/>"Discard"</button>
     </div>
   </div>
 }

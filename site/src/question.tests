@@ -7,6 +7,12 @@ import ./helpers {
 
 with test_tabs
 
+// After a pause, the page doesn't look at where the answer is pressed, which would need Chromium.
+fn raise_question(tab: BrowserTab, button: Str) {
+  tab.click(button)
+  wait(1100ms)
+}
+
 // A tab that's frozen, or has gone to another page, hears of many saves at once, or of none.
 type Hearing = each_step | at_the_end | nothing
 
@@ -34,7 +40,10 @@ fn take_step(tab: BrowserTab, step: DraftStep, number: Int) {
     :edit_square => put(tab, "Bank", "j{2 + number}")
     :edit_and_undo => for label in ["Bank", "a2", "Undo"] { tab.click(label) }
     :rename => tab.type("Name", "Ait {number}")
-    :start_again => for label in ["Discard", "Discard it", "Chart a reach"] { tab.click(label) }
+    :start_again => {
+      raise_question(tab, "Discard")
+      for label in ["Discard it", "Chart a reach"] { tab.click(label) }
+    }
     :edit_nothing => put(tab, "Bank", "a1")
     :refused_edit => put(tab, "Bank", "f5")
     :come_back => for label in ["Reach 1, Sunbury", "Chart a reach"] { tab.click(label) }
@@ -45,7 +54,8 @@ type DraftSteps = List<DraftStep> where it.size <= 2
 
 fn expect_discard_is_true_to_its_question(steps: [DraftStep], hearing: Hearing) {
   (tab, other) = (open_tab("/"), open_tab("/", browser: "other"))
-  for label in ["Chart a reach", "Discard"] { tab.click(label) }
+  tab.click("Chart a reach")
+  raise_question(tab, "Discard")
   copy_saves(tab, other, true)
   other.click("Chart a reach")
   for i, step in steps {
@@ -78,7 +88,8 @@ test "the same goes for several steps" (steps: DraftSteps, hearing: Hearing) {
 test "a yes removes just the reach that it names, if that's still listed" {
   set_time_limit(120s)
   tab = open_with_saved("own-reaches", shelf_text([eel_pie(), backwater(0)]))
-  for label in ["Your reaches", "Remove Eel Pie"] { tab.click(label) }
+  tab.click("Your reaches")
+  raise_question(tab, "Remove Eel Pie")
   namesake =
     Charted.checked("Eel Pie", backwater(1).plan, backwater(1).route) else panic("no finish")
   (reaches, is_listed) = each(

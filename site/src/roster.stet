@@ -8,6 +8,7 @@ import ./desk
 import ./own_reaches
 import ./play
 import ./post
+import ./question
 import ./shelf { Listing, most_listed }
 import ./turns { Turn, in_turn }
 
@@ -28,15 +29,15 @@ fn line_for(listing: Listing) -> Line {
 
 var asked_about: Charted? = none
 
-action ask_to_remove(reach: Charted) {
+action ask_to_remove(click: PointerEvent, reach: Charted) {
   skip if running
 
   @asked_about = reach
-  is_yes = await dialog.confirm(
+  is_yes = await question.ask(
+    click,
     "Remove {reach.name}?",
-    detail: "Your best and any unfinished attempt there will be forgotten too.",
-    accept: "Remove it",
-    is_destructive: true,
+    "Your best and any unfinished attempt there will be forgotten too.",
+    "Remove it",
   )
   @asked_about = none
   if is_yes { await in_turn(turn => own_reaches.remove(turn, reach)) }
@@ -139,7 +140,7 @@ pub view Roster(on.close) {
               <button aria-label="Copy link to {line.name}" on.click={copy_link(reach)}>
                 "Copy link"
               </button>
-              <button aria-label="Remove {line.name}" on.click={ask_to_remove(reach)}>
+              <button aria-label="Remove {line.name}" on.click={ask_to_remove(event, reach)}>
                 "Remove"
               </button>
             </div>
