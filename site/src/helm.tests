@@ -1,8 +1,9 @@
 import random
 import test_tabs { BrowserTab, css, open_tab }
-import ./helpers { expect_shows, figures, open_phone }
+import ./helpers { expect_shows, figures, forecast, open_phone }
 import ./reaches { reaches }
 import ./shapes { center_x, center_y }
+import ./square { square }
 
 with test_tabs
 
@@ -97,4 +98,21 @@ test "a long pull that strays a little off its row still rows" {
   tab.finger_move("Boat 1", 150, each(-3.0, 34.0))
   tab.finger_up()
   expect tab.attribute("Boat 1", "aria-description") == "From d4 to e4"
+}
+
+test "a tap that just misses a boat doesn't row it, and a drag does" {
+  set_time_limit(120s)
+  (width, height) = each((360, 740), (844, 390))
+  (below, sideways) = each((5.0, 1.0), (2.0, 1.0), (5.0, 3.0))
+  tab = open_phone(width, height)
+  tab.tap("Reach 2, Shepperton")
+  side = tab.bounding_box(css(".helm")).width / 10.0
+  tab.finger_down(css(".helm"), 5.5 * side, 3.0 * side + below)
+  tab.finger_move(css(".helm"), 5.5 * side + sideways, 3.0 * side + below)
+  tab.finger_up()
+  expect figures(tab)[0] == "0" and forecast(tab) is none
+  tab.reload()
+  expect figures(tab)[0] == "0"
+  swipe(tab, square("f3"), square("f4"), 50)
+  expect figures(tab)[0] == "1" and tab.attribute("Boat 2", "aria-description") == "From f3 to f4"
 }
