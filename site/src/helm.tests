@@ -1,5 +1,5 @@
 import random
-import test_tabs { BrowserTab, css, open_tab }
+import test_tabs { BrowserTab, css, open_tab, wait }
 import ./helpers { expect_shows, figures, forecast, open_phone }
 import ./reaches { reaches }
 import ./shapes { center_x, center_y }
@@ -115,4 +115,60 @@ test "a tap that just misses a boat doesn't row it, and a drag does" {
   expect figures(tab)[0] == "0"
   swipe(tab, square("f3"), square("f4"), 50)
   expect figures(tab)[0] == "1" and tab.attribute("Boat 2", "aria-description") == "From f3 to f4"
+}
+
+// The finger lands on a boat's edge or near it, and wanders any way, but never 10 pixels.
+test "a tap at a boat takes no stroke but one that was forecast, and picking it forecasts none" {
+  set_time_limit(240s)
+  var rng = random.new(each(1, 2, 3))
+  tab = open_phone()
+  tab.tap("Reach 2, Shepperton")
+  helm = css(".helm")
+  side = tab.bounding_box(helm).width / 10.0
+  var game = reaches[1].start()
+  for _ in 0..30 {
+    if game.is_finished() { break }
+    tab.tap(["Boat 1", "Boat 2", "Hint"][rng.below(3)])
+    wait(1s)
+    (aim, picked) = (forecast(tab), tab.name_of(css(".grip[aria-pressed=true]")))
+
+    boat = game.river.boats[rng.below(2)]
+    end = [boat.bow, boat.stern][rng.below(2)]
+    outward = Direction.all[rng.below(4)]
+    beyond = [-6.0, -1.0, 2.0, 5.0][rng.below(4)]
+    x = (F64(end.x) + 0.5) * side + F64(outward.dx) * (side / 2.0 + beyond)
+    y = (F64(end.y) + 0.5) * side + F64(outward.dy) * (side / 2.0 + beyond)
+    if not (0.0 < x < 10.0 * side and 0.0 < y < 6.0 * side) { continue }
+    tab.finger_down(helm, x, y)
+    for _ in 0..2 {
+      (length, angle) = ([1.0, 3.0, 9.9][rng.below(3)], 6.283 * rng.float())
+      tab.finger_move(helm, x + length * angle.cos(), y + length * angle.sin())
+    }
+
+    tab.finger_up()
+    landed_on = if beyond < 0.0 { end } else { outward.from(end) }
+    if aim is some(stroke) and stroke is :row(_, to) and to == landed_on { game.play(stroke) }
+    expect_shows(tab, game)
+    is_on_boat = game.river.boats.any(it => it.covers(landed_on))
+    if is_on_boat or tab.attribute(picked, "aria-pressed") == "false" {
+      expect forecast(tab) is none
+    }
+  }
+}
+
+test "a finger drags once it has been 10 pixels from where it landed, and only that finger does" {
+  tab = open_phone()
+  (heights, strokes) = each(([-4.9], "0"), ([-5.1], "1"), ([-20.0, -2.0], "1"))
+  tab.finger_down("Boat 1", 45, 5)
+  for y in heights { tab.finger_move("Boat 1", 45, y) }
+  tab.finger_up()
+  expect figures(tab)[0] == strokes
+
+  // Two fingers tap the boat together, each far from where the other landed.
+  wait(1s)
+  tab.finger_down("Boat 1", 2, 2)
+  tab.finger_down("Boat 1", 25, 25, finger: 2)
+  tab.finger_move("Boat 1", -2, 2)
+  for finger in [1, 2] { tab.finger_up(finger: finger) }
+  expect figures(tab)[0] == strokes
 }
