@@ -4,7 +4,7 @@ import icons { Icon }
 import ./chart { Direction }
 import ./game { Stroke }
 import ./play
-import ./pull { Point, pulled_to }
+import ./pull { Grip, Point, pulled_to }
 import ./river { Boat }
 import ./square { Square }
 import ./stroke_button { StrokeButton }
@@ -23,7 +23,7 @@ pub view Helm() {
 }
 
 view BoatButton(index: Int, boat: Boat) {
-  var is_dragging = false
+  var grip: Grip? = none
   var pulled: Stroke? = none
   live corner = Square { x: min(boat.bow.x, boat.stern.x), y: min(boat.bow.y, boat.stern.y) }
   live wide = if boat.bow.y == boat.stern.y { 2 } else { 1 }
@@ -31,11 +31,14 @@ view BoatButton(index: Int, boat: Boat) {
 
   fn grab(event: PointerEvent) {
     play.choose_boat(index)
-    @is_dragging = event.button == 0
+    @grip = if event.button == 0 { Grip(event) } else { none }
+    @pulled = none
   }
 
   fn drag(event: PointerEvent) {
-    if not @is_dragging { return }
+    if @grip?.landing.id != event.id { return }
+    if edit @grip is some(held) { held.follow(event) }
+    if @grip?.is_dragging != true { return }
     x = 100.0 * (F64(@corner.x) + event.x / event.width * F64(@wide))
     y = 100.0 * (F64(@corner.y) + event.y / event.height * F64(@tall))
     if @pulled is some(stroke) { play.look_away(stroke) }
@@ -44,9 +47,9 @@ view BoatButton(index: Int, boat: Boat) {
   }
 
   // A hint, a key or another finger may have aimed since the boat was grabbed.
-  fn let_go(is_canceled: Bool = false) {
-    if not @is_dragging { return }
-    @is_dragging = false
+  fn let_go(event: PointerEvent, is_canceled: Bool = false) {
+    if @grip?.landing.id != event.id { return }
+    @grip = none
     stroke = @pulled.take() else return
     if play.aim != stroke { return }
     if is_canceled { play.look_away(stroke) } else { play.take_stroke(stroke) }
@@ -64,8 +67,8 @@ view BoatButton(index: Int, boat: Boat) {
     on.click={play.choose_boat(index)}
     on.pointerdown={grab(event)}
     on.pointermove={drag(event)}
-    on.pointerup={let_go()}
-    on.pointercancel={let_go(is_canceled: true)}
+    on.pointerup={let_go(event)}
+    on.pointercancel={let_go(event, is_canceled: true)}
   ></button>
 }
 

@@ -46,7 +46,7 @@ test "tapping the boat that a hint named only picks it" {
 test "a short pull is one stroke" {
   tab = open_phone()
   tab.finger_down("Boat 1", 26, 3)
-  tab.finger_move("Boat 1", 34, -2)
+  tab.finger_move("Boat 1", 34, -4)
   tab.finger_up()
   expect figures(tab)[0] == "1" and tab.attribute("Boat 1", "aria-description") == "From d4 to d3"
 }
@@ -83,7 +83,7 @@ test "whatever else is tapped, a boat goes just where it's pulled" {
         targets = game.river.targets(index)
         to = targets[rng.below(targets.size)]
         ends = [game.river.boats[index].bow, game.river.boats[index].stern]
-        swipe(tab, ends[rng.below(2)], to, [8, 50][rng.below(2)])
+        swipe(tab, ends[rng.below(2)], to, [17, 50][rng.below(2)])
         game.play(:row(index, to))
       }
     }

@@ -1,7 +1,20 @@
-// Where a boat is aimed while it's being dragged.
+// Whether a boat is being dragged, and where it's then aimed.
 import ./river { Boat }
 import ./shapes { center_x, center_y }
 import ./square { Square }
+
+const shortest_drag = 10.0
+
+// A pointer that's down on a boat. A finger is only tapping until it has been `shortest_drag`
+// pixels from where it landed, which may be just off the boat.
+pub type Grip { pub readonly landing: PointerEvent, pub readonly is_dragging: Bool }
+
+pub fn Grip.new(landing: PointerEvent) -> Grip { Grip { landing, is_dragging: not landing.touch } }
+
+pub fn Grip.follow(edit self, move: PointerEvent) {
+  distance = (move.client_x - @landing.client_x).hypot(move.client_y - @landing.client_y)
+  if distance >= shortest_drag { @is_dragging = true }
+}
 
 // No pointer gets this far from the picture.
 const farthest = 100_000
