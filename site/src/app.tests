@@ -218,3 +218,24 @@ test "a flip's refusal is on the screen, however long the list" {
   for label in ["Your reaches", "Flip Backwater 15"] { tab.tap(label) }
   expect is_on_screen(tab.bounding_box(css(".report p")), width, height)
 }
+
+fn expect_card_is_clear(tab: BrowserTab) {
+  card = tab.bounding_box(css(".result"))
+  buttons = tab.bounding_boxes(css(".controls .row button"))
+  expect buttons.size == 4 and not buttons.any(it => it.overlaps(card))
+}
+
+test "on a narrow phone, Undo and the way on can both be tapped after a finish" {
+  set_time_limit(120s)
+  tab = open_phone(320, 568)
+  row(tab, route("1:e4 1:f4 1:g4 hold"))
+  expect verdict(tab) == "3 birds in 4 strokes, level with par."
+  expect_card_is_clear(tab)
+  tab.tap("Undo")
+  expect figures(tab)[0] == "3"
+  for _ in 0..2 { tab.tap("Hold water") }
+  wait(2s)
+  tab.finger_down("On to Shepperton", 22, 22)
+  tab.finger_up()
+  expect tab.texts(css("h2")) == ["Shepperton"]
+}
