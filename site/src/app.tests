@@ -1,7 +1,7 @@
 import test_tabs { BoundingBox, BrowserTab, css, open_tab, wait }
 import ./helpers {
-  backwater, button_for, eel_pie, figures, listed, open_phone, row, shelf_text, status, the_seven,
-  the_seven_flipped, verdict,
+  backwater, button_for, eel_pie, figures, listed, open_phone, put, row, shelf_text, status,
+  the_seven, the_seven_flipped, try_as, verdict,
 }
 import ./layout { route }
 import ./reaches { reaches }
@@ -219,10 +219,19 @@ test "a flip's refusal is on the screen, however long the list" {
   expect is_on_screen(tab.bounding_box(css(".report p")), width, height)
 }
 
+// The card holds all of its words, and shares no pixel with anything but the river.
 fn expect_card_is_clear(tab: BrowserTab) {
   card = tab.bounding_box(css(".result"))
-  buttons = tab.bounding_boxes(css(".controls .row button"))
-  expect buttons.size == 4 and not buttons.any(it => it.overlaps(card))
+  others = tab.bounding_boxes(css("header, nav, .heading, .controls p, .controls button, aside"))
+  expect others.size == 9 and not others.any(it => it.overlaps(card))
+  expect not tab.overflows_horizontally(css("html, .result"))
+}
+
+fn expect_card_is_clear_upright(tab: BrowserTab) {
+  for (width, height) in [(320, 568), (344, 882), (360, 740), (390, 844), (430, 932)] {
+    tab.resize(width, height)
+    expect_card_is_clear(tab)
+  }
 }
 
 test "on a narrow phone, Undo and the way on can both be tapped after a finish" {
@@ -238,4 +247,41 @@ test "on a narrow phone, Undo and the way on can both be tapped after a finish" 
   tab.finger_down("On to Shepperton", 22, 22)
   tab.finger_up()
   expect tab.texts(css("h2")) == ["Shepperton"]
+}
+
+test "on any upright phone, the result of each of the twelve is clear of all else" {
+  set_time_limit(180s)
+  tab = open_phone()
+  index = each(0..reaches.size)
+  tab.click("Reach {index + 1}, {reaches[index].name}")
+  row(tab, reaches[index].best_route())
+  expect verdict(tab).ends_with("level with par.")
+  expect_card_is_clear_upright(tab)
+}
+
+test "so is each result of a trial, however wide its name" {
+  set_time_limit(180s)
+  name = each("Eel Pie", "W".repeat(24), "WWWWWWWWWWWW W WWWWWWWWW")
+  (listed_before, holds, words) =
+    each((0, 0, "sets the mark"), (30, 0, "list is full"), (0, 54, "60 or fewer"))
+  tab = open_phone()
+  tab.store(:local, "own-reaches", shelf_text(List.filled_by(listed_before, backwater)))
+  tab.click("Chart a reach")
+  put(tab, "Alder cygnet", "g6")
+  try_as(tab, name)
+  for _ in 0..holds { tab.press("w") }
+  row(tab, the_seven())
+  expect verdict(tab).contains(words)
+  expect_card_is_clear_upright(tab)
+}
+
+test "so is a card that keeps to the lower bank" {
+  set_time_limit(120s)
+  tab = open_phone()
+  name = each("Eel Pie", "W".repeat(24))
+  tab.store(:local, "own-reaches", shelf_text([eel_pie(name: name)]))
+  for label in ["Your reaches", "Flip {name}"] { tab.click(label) }
+  row(tab, the_seven_flipped())
+  expect verdict(tab).contains("under the mark") and tab.count(css(".result.low")) == 1
+  expect_card_is_clear_upright(tab)
 }
