@@ -9,6 +9,7 @@
   --sheet: light-dark(#fffcf3, #222b2e);
   --rule: light-dark(#ddd2b6, #3a474b);
   --river: #34798f;
+  --meadow: #a9c47a;
   --gold: #ffd966;
   --ink: #2b2318;
 }

@@ -20,7 +20,9 @@ header button { align-self: center; padding-inline: 0.35rem }
 .table { grid-area: table }
 aside { grid-area: aside; display: grid; align-content: start; gap: 0.75rem }
 
-.stage { position: relative; container-type: inline-size; border-radius: 14px; outline: none; box-shadow: 0 2px 14px #3a2c1030 }
+/* The result's card lies over the river, and the stage grows if the card is the taller. */
+.stage { position: relative; display: grid; grid-template-columns: 100%; container-type: inline-size; border-radius: 14px; outline: none; background: var(--meadow); box-shadow: 0 2px 14px #3a2c1030 }
+.stage > :global(*) { grid-area: 1 / 1 }
 
 @media (width < 72rem) {
   header p { display: none }

@@ -1,6 +1,6 @@
 path { fill: none; stroke-linecap: round; stroke-linejoin: round }
 
-.meadow { fill: #a9c47a }
+.meadow { fill: var(--meadow) }
 .verge { stroke: #97b76a; stroke-width: 44 }
 .mud { stroke: #e3d5a3; stroke-width: 13 }
 .water { fill: #5fa9a8 }

@@ -18,10 +18,8 @@ li em { margin-left: auto; padding: 0.1rem 0.5rem; border-radius: 1rem; font-siz
 
 /* The card waits until the birds have settled and the count has been seen. */
 .result {
-  position: absolute;
-  top: 4%;
-  left: 50%;
-  translate: -50%;
+  place-self: start center;
+  margin-block: 2.6cqw 0;
   width: max-content;
   max-width: 94%;
   padding: clamp(0.8rem, 2.8cqw, 2rem) clamp(1rem, 5cqw, 3rem);
@@ -34,7 +32,7 @@ li em { margin-left: auto; padding: 0.1rem 0.5rem; border-radius: 1rem; font-siz
   animation: arrive 0.4s 0.7s backwards;
 }
 
-.result.low { top: auto; bottom: 4% }
+.result.low { align-self: end; margin-block: 0 2.6cqw }
 .result h2 { color: var(--primary-text); font-size: clamp(2rem, 6cqw, 3.2rem); font-style: italic }
 .verdict { margin-bottom: 1rem; font: 1.15rem var(--font-heading) }
 .result .row { justify-content: center }
