@@ -149,7 +149,7 @@ pub fn take_stroke(stroke: Stroke) {
   }
 
   advance(stroke)
-  if @game.is_finished() { enter_in_ledger(copy @attempt) }
+  if @venue is :thames(_) and @game.is_finished() { enter_in_ledger(copy @attempt) }
 }
 
 fn advance(stroke: Stroke) {
