@@ -90,12 +90,8 @@ pub action ask_to_discard(click: PointerEvent) {
   skip if running
 
   (draft, edition) = (copy @shown, copy @saved_edition.value)
-  is_yes = await question.ask(
-    click,
-    "Discard your draft?",
-    "Undo won't bring it back.",
-    "Discard it",
-  )
+  is_yes =
+    await question.ask(click, "Discard your draft?", "Undo won't bring it back.", "Discard it")
   if is_yes and newest() == draft and @saved_edition.value == edition { discard() }
 }
 
