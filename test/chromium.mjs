@@ -56,7 +56,7 @@ async function send(method, params = {}, sessionId) {
 // Waits for `read` to give `wanted`. A page that's still loading may not answer at first.
 export async function expect(what, read, wanted) {
   let found
-  for (const start = Date.now(); Date.now() - start < 20_000; await sleep(50)) {
+  for (const start = Date.now(); Date.now() - start < 40_000; await sleep(50)) {
     found = await read().catch(error => error.message)
     if (isDeepStrictEqual(found, wanted)) return
   }

@@ -89,4 +89,23 @@ function drawn_case(size) {
   return [`${kinds.join(", ")}, with ${size} listed`, steps]
 }
 
-await run_cases([3, 12, 27, 29].map(drawn_case))
+async function undo_while_waiting(open_tab) {
+  await save_list(open_tab, [backwater(0)])
+  const tab = await open_and_press(open_tab, "Your reaches", "Row Backwater 0", "Row to f4", "Row to g4")
+  const other = await open_tab("/elsewhere")
+  await other.run(() => new Promise(held => navigator.locks.request("own-reaches", () => new Promise(held))).then(release => {
+    window.release = release
+  }))
+  for (const label of ["Hold water", "Undo"]) await tab.press(label)
+  await other.run(() => {
+    release()
+    return navigator.locks.request("own-reaches", () => {})
+  })
+  await expect("the game", () => shown(tab), ["Backwater 0", "2"])
+  await expect("the list", () => listed(tab), [saved_line(backwater(0))])
+}
+
+await run_cases([
+  ...[3, 12, 27, 29].map(drawn_case),
+  ["a last stroke that's waiting for its turn isn't taken after Undo", undo_while_waiting],
+])
