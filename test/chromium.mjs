@@ -100,6 +100,10 @@ class Tab {
 
     return expect(`a button for ${label}`, () => this.run(click, label), true)
   }
+
+  async press_each(...labels) {
+    for (const label of labels) await this.press(label)
+  }
 }
 
 // Runs each case in a browser of its own, where nothing is saved. It's given a way to open tabs.

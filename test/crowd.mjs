@@ -47,7 +47,7 @@ const changes = {
 
 async function open_and_press(open_tab, ...labels) {
   const tab = await open_tab("/")
-  for (const label of labels) await tab.press(label)
+  await tab.press_each(...labels)
   return tab
 }
 
@@ -96,7 +96,7 @@ async function undo_while_waiting(open_tab) {
   await other.run(() => new Promise(held => navigator.locks.request("own-reaches", () => new Promise(held))).then(release => {
     window.release = release
   }))
-  for (const label of ["Hold water", "Undo"]) await tab.press(label)
+  await tab.press_each("Hold water", "Undo")
   await other.run(() => {
     release()
     return navigator.locks.request("own-reaches", () => {})

@@ -23,7 +23,7 @@ async function two_links(open_tab) {
     for (const tab of tabs) await tab.reload()
   }
 
-  for (const label of ["Your reaches", "Remove Eel Pie", "Remove it"]) await tabs[1].press(label)
+  await tabs[1].press_each("Your reaches", "Remove Eel Pie", "Remove it")
   await expect("the removed reach's tab", () => shown(tabs[0]), ["Sunbury", "0"])
   for (const tab of tabs) await tab.reload()
   for (const tab of tabs) await expect("what's left", () => listed(tab), [new_line(eel_pie_flipped)])
@@ -37,7 +37,7 @@ async function five_links_with_room(open_tab) {
   await expect("the new lines", async () => (await listed(tabs[0])).slice(0, 5).sort(), reaches.map(new_line))
   await expect("the earlier lines", async () => (await listed(tabs[0])).slice(5), earlier.map(saved_line))
   for (const reach of earlier) {
-    for (const label of ["Your reaches", `Row ${reach.name}`]) await tabs[0].press(label)
+    await tabs[0].press_each("Your reaches", `Row ${reach.name}`)
     await expect("an unfinished attempt", () => shown(tabs[0]), [reach.name, "1"])
   }
 }

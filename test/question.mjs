@@ -4,14 +4,14 @@ import { expect, run_cases } from "./chromium.mjs"
 
 async function left_behind(open_tab, leave, come_back) {
   const first = await open_tab("/")
-  for (const label of ["Chart a reach", "Bank", "j2", "Discard"]) await first.press(label)
+  await first.press_each("Chart a reach", "Bank", "j2", "Discard")
   await expect("the question", () => first.texts("dialog h2"), ["Discard your draft?"])
   await leave(first)
 
   const second = await open_tab("/")
-  for (const label of ["Chart a reach", "Discard", "Discard it"]) await second.press(label)
+  await second.press_each("Chart a reach", "Discard", "Discard it")
   await expect("the heading", () => second.texts(".heading h2"), ["Sunbury"])
-  for (const label of ["Chart a reach", "Clover adult", "a2"]) await second.press(label)
+  await second.press_each("Chart a reach", "Clover adult", "a2")
   await second.run(() => document.querySelector("input").focus())
   await second.send("Input.insertText", { text: "Second" })
 

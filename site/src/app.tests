@@ -1,7 +1,7 @@
 import test_tabs { BoundingBox, BrowserTab, css, open_tab, wait }
 import ./helpers {
-  backwater, button_for, eel_pie, figures, listed, open_phone, put, row, shelf_text, status,
-  the_seven, the_seven_flipped, try_as, verdict,
+  backwater, button_for, click_each, eel_pie, figures, listed, open_phone, press_each, put, row,
+  shelf_text, status, tap_each, the_seven, the_seven_flipped, try_as, verdict,
 }
 import ./layout { route }
 import ./reaches { reaches }
@@ -215,7 +215,7 @@ test "a flip's refusal is on the screen, however long the list" {
   (width, height) = each((360, 740), (844, 390))
   tab = open_phone(width, height)
   tab.store(:local, "own-reaches", shelf_text(List.filled_by(30, backwater)))
-  for label in ["Your reaches", "Flip Backwater 15"] { tab.tap(label) }
+  tap_each(tab, ["Your reaches", "Flip Backwater 15"])
   expect is_on_screen(tab.bounding_box(css(".report p")), width, height)
 }
 
@@ -269,7 +269,7 @@ test "so is each result of a trial, however wide its name" {
   tab.click("Chart a reach")
   put(tab, "Alder cygnet", "g6")
   try_as(tab, name)
-  for _ in 0..holds { tab.press("w") }
+  press_each(tab, "w ".repeat(holds))
   row(tab, the_seven())
   expect verdict(tab).contains(words)
   expect_card_is_clear_upright(tab)
@@ -280,7 +280,7 @@ test "so is a card that keeps to the lower bank" {
   tab = open_phone()
   name = each("Eel Pie", "W".repeat(24))
   tab.store(:local, "own-reaches", shelf_text([eel_pie(name: name)]))
-  for label in ["Your reaches", "Flip {name}"] { tab.click(label) }
+  click_each(tab, ["Your reaches", "Flip {name}"])
   row(tab, the_seven_flipped())
   expect verdict(tab).contains("under the mark") and tab.count(css(".result.low")) == 1
   expect_card_is_clear_upright(tab)

@@ -1,5 +1,5 @@
 import test_tabs { css, open_tab, wait }
-import ./helpers { figures, open_with_saved, row }
+import ./helpers { click_each, figures, open_with_saved, row }
 import ./layout { route }
 
 with test_tabs
@@ -123,7 +123,7 @@ test "a result that can't be read is left out with a notice, until the next fini
   expect tab.texts(css(".total"))
     == ["4 adults and 3 cygnets, counted in 10 strokes against a par of 9: 1 over par."]
 
-  for label in ["Close", "Reach 3, Penton Hook"] { tab.click(label) }
+  click_each(tab, ["Close", "Reach 3, Penton Hook"])
   row(tab, reaches[2].best_route())
   expect tab.stored(:local, "ledger") == `{"best":{"Sunbury":5,"Shepperton":5,"Penton Hook":6}}`
   tab.reload()
@@ -146,7 +146,7 @@ test "any finish ends the notice in every tab, even one that's no new best" {
   reader.click("Ledger")
   row(rower, route("1:e4 1:f4 1:g4"))
   expect reader.is_visible(notice)
-  for label in ["Hold water", "Ledger"] { rower.click(label) }
+  click_each(rower, ["Hold water", "Ledger"])
   expect not rower.is_visible(notice) and not reader.is_visible(notice)
   expect rower.stored(:local, "ledger") == `{"best":{"Sunbury":4}}`
 }

@@ -1,7 +1,9 @@
 import random
 import test_tabs { BrowserTab, css, open_tab }
 import ./game { Game, Stroke }
-import ./helpers { after_strokes, button_for, expect_shows, figures, forecast, open_phone, status }
+import ./helpers {
+  after_strokes, button_for, expect_shows, figures, forecast, open_phone, status, tap_each,
+}
 import ./hints { hint_for }
 import ./reaches { reaches }
 
@@ -23,7 +25,7 @@ const first_drift: List<Text> = [
 
 test "a finger's first tap on Hold water looks ahead, and its second holds" {
   tab = open_phone()
-  for label in ["Reach 3, Penton Hook", "Hold water"] { tab.tap(label) }
+  tap_each(tab, ["Reach 3, Penton Hook", "Hold water"])
   expect figures(tab)[0] == "0" and courses(tab) == first_drift
 
   tab.tap("Hold water")
@@ -50,13 +52,13 @@ test "each click of a mouse holds water, and it's never asked to tap again" {
 
 test "after a look at an arrow, a tap on Hold water only looks ahead again" {
   tab = open_phone()
-  for label in ["Reach 3, Penton Hook", "Hold water", "Row to d4", "Hold water"] { tab.tap(label) }
+  tap_each(tab, ["Reach 3, Penton Hook", "Hold water", "Row to d4", "Hold water"])
   expect figures(tab)[0] == "0" and courses(tab) == first_drift
 }
 
 test "one tap takes a hint to hold water" {
   tab = open_phone()
-  for label in ["Reach 3, Penton Hook", "Hint"] { tab.tap(label) }
+  tap_each(tab, ["Reach 3, Penton Hook", "Hint"])
   expect is_waiting(tab)
   tab.tap("Hold water")
   expect figures(tab)[0] == "1"
@@ -157,7 +159,7 @@ test "a tap takes no stroke if a key ended the forecast while the finger was dow
   tab = open_phone()
   label = each("Hold water", "Row to d4")
   (key, strokes) = each(("w", "1"), ("1", "0"))
-  for target in ["Reach 3, Penton Hook", label] { tab.tap(target) }
+  tap_each(tab, ["Reach 3, Penton Hook", label])
   tab.finger_down(label, 15, 15)
   tab.press(key)
   tab.finger_up()

@@ -1,8 +1,8 @@
 // Trials of a draft.
 import test_tabs { css, open_tab }
 import ./helpers {
-  backwater, figures, has_bird, open_with_saved, put, row, shelf_text, status, the_seven, try_as,
-  try_eel_pie, verdict,
+  backwater, click_each, figures, has_bird, open_with_saved, press_each, put, row, shelf_text,
+  status, the_seven, try_as, try_eel_pie, verdict,
 }
 import ./layout { route }
 
@@ -31,7 +31,7 @@ test "Try it says what's lacking, and a trial leaves the draft as it was" {
   put(tab, "Bank", "f4 g4")
   tab.click("Try it")
   expect status(tab) == "The Alder family is already in a pen."
-  for label in ["Discard", "Discard it"] { tab.click(label) }
+  click_each(tab, ["Discard", "Discard it"])
   expect figures(tab) == ["0", "4", "0 of 3"]
 }
 
@@ -39,13 +39,13 @@ test "a finish in 61 strokes keeps the draft, and one in 60 lists it" {
   set_time_limit(180s)
   tab = open_tab("/")
   try_eel_pie(tab)
-  for _ in 0..54 { tab.press("w") }
+  press_each(tab, "w ".repeat(54))
   row(tab, the_seven())
   expect verdict(tab)
     == "4 birds in 61 strokes, but it takes 60 or fewer to be listed, so this stays a draft."
   expect tab.stored(:local, "own-reaches") is none
-  for label in ["Back to the draft", "Try it"] { tab.click(label) }
-  for _ in 0..53 { tab.press("w") }
+  click_each(tab, ["Back to the draft", "Try it"])
+  press_each(tab, "w ".repeat(53))
   row(tab, the_seven())
   expect verdict(tab) == "4 birds in 60 strokes, which sets the mark."
   tab.reload()

@@ -1,6 +1,7 @@
 import test_tabs { BrowserTab, css, open_tab }
 import ./helpers {
-  figures, has_bird, open_with_saved, put, row, status, the_seven, try_eel_pie, verdict,
+  click_each, figures, has_bird, open_with_saved, press_each, put, row, status, the_seven,
+  try_eel_pie, verdict,
 }
 import ./layout { route }
 
@@ -21,7 +22,7 @@ test "a draft begins as a nameless copy of the reach's start, and leaves its att
   tab.click("Chart a reach")
   expect tab.value("Name") == "" and tab.texts(css(".bird")) == ["A1", "A2", "B1", "B2"]
   expect has_bird(tab, "Swan A1 at f4") and described(tab, "g3") == "Current left, Boat 2"
-  for key in ["w", "z", "r"] { tab.press(key) }
+  press_each(tab, "w z r")
   tab.click("Reach 5, Windsor")
   expect figures(tab)[0] == "2"
 }
@@ -59,10 +60,10 @@ test "a draft outlasts a reload and a visit elsewhere, until it's discarded" {
   tab.type("Name", "Ait")
   tab.reload()
   expect has_bird(tab, "Cygnet B1 at j2")
-  for label in ["Reach 2, Shepperton", "Chart a reach"] { tab.click(label) }
+  click_each(tab, ["Reach 2, Shepperton", "Chart a reach"])
   expect tab.value("Name") == "Ait" and described(tab, "b3") == "Current left, Boat 2"
 
-  for label in ["Discard", "Discard it"] { tab.click(label) }
+  click_each(tab, ["Discard", "Discard it"])
   expect tab.texts(css("h2")) == ["Shepperton"]
   tab.reload()
   tab.click("Chart a reach")
@@ -82,7 +83,7 @@ test "Discard asks first, and a no keeps the draft and its Undo" {
   expect tab.texts(css(".bird")) == ["A1", "A2", "A3"]
 
   put(tab, "Alder cygnet", "g6")
-  for label in ["Discard", "Discard it", "Chart a reach"] { tab.click(label) }
+  click_each(tab, ["Discard", "Discard it", "Chart a reach"])
   expect tab.texts(css(".bird")) == ["A1", "A2", "A3"] and tab.is_disabled("Undo")
 }
 
@@ -90,7 +91,7 @@ test "Discard's question goes when another tab drops the draft, so it can't take
   (first, second) = (open_draft(), open_draft())
   first.click("Discard")
   expect first.is_visible("Discard your draft?")
-  for label in ["Discard", "Discard it", "Chart a reach"] { second.click(label) }
+  click_each(second, ["Discard", "Discard it", "Chart a reach"])
   expect not first.is_visible("Discard your draft?")
 }
 
@@ -99,16 +100,16 @@ test "Discard's question goes when another tab changes the draft, and can be ask
   first.click("Discard")
   put(second, "Bank", "j3")
   expect not first.is_visible("Discard your draft?") and described(first, "j3") == "Bank"
-  for label in ["Discard", "Discard it", "Chart a reach"] { first.click(label) }
+  click_each(first, ["Discard", "Discard it", "Chart a reach"])
   expect described(first, "j3") == "Current left"
 }
 
 test "the arrows stay on the chart, and come back to it from a tool" {
   tab = open_draft()
-  for key in "up left down right".words() { tab.press(key) }
+  press_each(tab, "up left down right")
   expect tab.is_focused("b2")
   tab.press_in("Clover adult", "enter")
-  for key in ["down", "space"] { tab.press(key) }
+  press_each(tab, "down space")
   expect has_bird(tab, "Swan C1 at b3")
   tab.press("z")
   expect tab.count(css(".bird")) == 3
@@ -119,7 +120,7 @@ test "two tabs chart one draft, and neither undoes the other's work" {
   put(first, "Bulrush adult", "i2")
   put(second, "Clover adult", "j2")
   expect first.texts(css(".bird")) == ["A1", "A2", "A3", "B1", "C1"] and first.is_disabled("Undo")
-  for label in ["Discard", "Discard it", "Chart a reach"] { second.click(label) }
+  click_each(second, ["Discard", "Discard it", "Chart a reach"])
   expect first.texts(css("h2")) == ["Sunbury"]
 }
 
@@ -159,10 +160,6 @@ fn tab_to(tab: BrowserTab, label: Str) {
   }
 
   expect tab.is_focused(label)
-}
-
-fn press_each(tab: BrowserTab, keys: Str) {
-  for key in keys.words() { tab.press(key) }
 }
 
 test "a reach is charted, tried and found in the list by the keys alone" {

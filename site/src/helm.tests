@@ -1,6 +1,6 @@
 import random
 import test_tabs { BrowserTab, css, open_tab, wait }
-import ./helpers { expect_shows, figures, forecast, open_phone }
+import ./helpers { expect_shows, figures, forecast, open_phone, tap_each }
 import ./reaches { reaches }
 import ./shapes { center_x, center_y }
 import ./square { square }
@@ -38,7 +38,7 @@ test "a drag that ends on the bank or back on the boat costs nothing" {
 
 test "tapping the boat that a hint named only picks it" {
   tab = open_phone()
-  for label in ["Reach 2, Shepperton", "Hint", "Boat 2", "Boat 1"] { tab.tap(label) }
+  tap_each(tab, ["Reach 2, Shepperton", "Hint", "Boat 2", "Boat 1"])
   expect figures(tab)[0] == "0" and tab.attribute("Boat 1", "aria-pressed") == "true"
 }
 

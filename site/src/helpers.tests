@@ -53,6 +53,19 @@ pub fn all_saved(tab: BrowserTab) -> List<(Text, Text?)> {
   tab.stored_keys(:local).map(key => (key, tab.stored(:local, key)))
 }
 
+pub fn click_each(tab: BrowserTab, labels: [Text]) {
+  for label in labels { tab.click(label) }
+}
+
+pub fn tap_each(tab: BrowserTab, labels: [Text]) {
+  for label in labels { tab.tap(label) }
+}
+
+// `keys` has spaces between them, as in "up h enter".
+pub fn press_each(tab: BrowserTab, keys: Str) {
+  for key in keys.words() { tab.press(key) }
+}
+
 pub fn button_for(stroke: Stroke) -> Text {
   :row(_, to) = stroke else return "Hold water"
   "Row to {to.name()}"

@@ -1,5 +1,5 @@
 import test_tabs { css, open_tab, wait }
-import ./helpers { expect_shows, figures, forecast, row }
+import ./helpers { expect_shows, figures, forecast, press_each, row }
 import ./layout { route }
 import ./reaches { reaches }
 
@@ -7,11 +7,11 @@ with test_tabs
 
 test "a reach can be won by the keys alone" {
   tab = open_tab("/")
-  for key in "right enter right enter right enter w".words() { tab.press(key) }
+  press_each(tab, "right enter right enter right enter w")
   expect figures(tab) == ["4", "4", "3 of 3"]
 
   // Nothing more can be done to a finished reach, but it can be taken back.
-  for key in "w up".words() { tab.press(key) }
+  press_each(tab, "w up")
   expect figures(tab)[0] == "4" and tab.count(css(".phantom")) == 0
   tab.press("z")
   expect figures(tab)[0] == "3"
@@ -30,20 +30,20 @@ test "pressing an arrow again aims the boat's other end" {
 
 test "a key for the bank, or for a boat that isn't there, does nothing" {
   tab = open_tab("/")
-  for key in "3 down enter".words() { tab.press(key) }
+  press_each(tab, "3 down enter")
   expect figures(tab)[0] == "0" and tab.count(css(".target")) == 4
 }
 
 test "Enter takes the stroke that's forecast, even if a hint has changed it" {
   tab = open_tab("/")
-  for key in "up h enter".words() { tab.press(key) }
+  press_each(tab, "up h enter")
   expect tab.attribute("Boat 1", "aria-description") == "From d4 to e4"
-  for key in "h enter".words() { tab.press(key) }
+  press_each(tab, "h enter")
   expect tab.attribute("Boat 1", "aria-description") == "From e4 to f4"
 
   // Here the hint is to hold water.
   tab.click("Reach 3, Penton Hook")
-  for key in "up h enter".words() { tab.press(key) }
+  press_each(tab, "up h enter")
   expect figures(tab)[0] == "1" and tab.attribute("Boat 1", "aria-description") == "From b4 to c4"
 }
 
@@ -51,27 +51,27 @@ test "after a hint to hold water, Enter holds and doesn't press the last button 
   tab = open_tab("/")
   row(tab, route("1:e4 1:f4 1:g4 1:h4"))
   tab.click("Undo")
-  for key in "h enter".words() { tab.press(key) }
+  press_each(tab, "h enter")
   expect figures(tab) == ["4", "4", "3 of 3"]
 }
 
 test "a hint that's asked for twice is taken too, by Enter or by Space" {
   tab = open_tab("/")
-  for key in each("h shift+tab h enter", "h up h space").words() { tab.press(key) }
+  press_each(tab, each("h shift+tab h enter", "h up h space"))
   expect tab.attribute("Boat 1", "aria-description") == "From d4 to e4"
 }
 
 test "a hint takes the focus from another boat's arrow" {
   tab = open_tab("/")
   tab.click("Reach 2, Shepperton")
-  for key in "2 down h enter".words() { tab.press(key) }
+  press_each(tab, "2 down h enter")
   expect tab.attribute("Boat 1", "aria-description") == "From d3 to d4"
 }
 
 test "holding Enter down takes one stroke" {
   tab = open_tab("/")
   tab.click("Reach 3, Penton Hook")
-  for key in "up h".words() { tab.press(key) }
+  press_each(tab, "up h")
   tab.key_down("enter")
   tab.key_repeat("enter")
   tab.key_up("enter")

@@ -1,7 +1,7 @@
 import random
 import test_tabs { BrowserTab, css, open_blank_tab, open_tab }
 import ./game { Game }
-import ./helpers { after_strokes, expect_shows, figures, open_with_saved, row }
+import ./helpers { after_strokes, expect_shows, figures, open_with_saved, press_each, row }
 import ./layout { route }
 
 with test_tabs
@@ -33,7 +33,7 @@ test "a finished reach starts afresh" {
 test "two tabs keep each other's attempts, and an idle one erases none" {
   (first, second) = (open_tab("/"), open_tab("/"))
   row(first, route("1:e4"))
-  for key in ["r", "z"] { second.press(key) }
+  press_each(second, "r z")
   first.reload()
   second.click("Reach 2, Shepperton")
   row(second, route("1:d4"))
@@ -167,7 +167,7 @@ test "no damage to a reach's entry touches another's, as it's read or at the nex
   expect_ledger(tab, bests, has_notice: true)
 
   // Finishing Sunbury saves both the ledger and the logbook.
-  for key in "right enter right enter right enter w".words() { tab.press(key) }
+  press_each(tab, "right enter right enter right enter w")
   tab.reload()
   bests[0] = if attempts[0] == :sound { "5" } else { "4" }
   expect_ledger(tab, bests, has_notice: false)

@@ -2,8 +2,8 @@ import codec
 import json
 import test_tabs { BrowserTab, css, open_tab }
 import ./helpers {
-  all_saved, backwater, eel_pie, figures, listed, open_with_saved, row, shelf_text, status,
-  the_seven, try_as, try_eel_pie, verdict,
+  all_saved, backwater, click_each, eel_pie, figures, listed, open_with_saved, row, shelf_text,
+  status, the_seven, try_as, try_eel_pie, verdict,
 }
 
 with test_tabs
@@ -11,7 +11,7 @@ with test_tabs
 fn address_of(reach: Charted) -> Text { "/#{link.write(reach)}" }
 
 fn copy_eel_pie(tab: BrowserTab) -> Text {
-  for label in ["Your reaches", "Copy link to Eel Pie"] { tab.click(label) }
+  click_each(tab, ["Your reaches", "Copy link to Eel Pie"])
   expect tab.copied() == tab.value("The link to Eel Pie is copied.")
   tab.click("Close")
   copied = tab.copied() else panic("nothing was copied")
@@ -44,7 +44,7 @@ test "two browsers trade a reach, and its mark" {
     second.click("Row it again")
   }
 
-  for label in ["Restart", "Row to e4"] { first.click(label) }
+  click_each(first, ["Restart", "Row to e4"])
   first.visit(copy_eel_pie(second))
   expect figures(first)[0] == "1" and listed(first) == [eel_pie_line("7 | 9")]
   first.click("Chart a reach")
@@ -53,7 +53,7 @@ test "two browsers trade a reach, and its mark" {
   expect verdict(first) == "4 birds in 8 strokes, 1 over the mark."
   first.visit(original)
   expect listed(first) == [eel_pie_line("7 | 8")]
-  for label in ["Your reaches", "Remove Eel Pie", "Remove it"] { first.click(label) }
+  click_each(first, ["Your reaches", "Remove Eel Pie", "Remove it"])
   first.reload()
   expect listed(first).is_empty() and first.texts(css("h2")) == ["Sunbury"]
 }
@@ -65,9 +65,7 @@ test "a link acts once, and leaves a draft alone" {
   name = `<b>"é" & 🦢 #%2F\`
   tab.visit("/?from=mail#{link.write(eel_pie(name: name))}")
   expect tab.texts(css("h2")) == [name] and tab.address() == "/?from=mail"
-  for label in ["Your reaches", css("td button", text: "Remove"), "Remove it", "Close"] {
-    tab.click(label)
-  }
+  click_each(tab, ["Your reaches", css("td button", text: "Remove"), "Remove it", "Close"])
 
   tab.reload()
   tab.back()
@@ -97,7 +95,7 @@ test "a link that's pasted over a question is seen, and the answer is no" {
   tab = open_with_saved("own-reaches", shelf_text([backwater(0)]))
   tab.click("Chart a reach")
   tab.type("Name", "Ait")
-  for label in each("Discard", "Your reaches,Remove Backwater 0").split(',') { tab.click(label) }
+  click_each(tab, each(["Discard"], ["Your reaches", "Remove Backwater 0"]))
   expect tab.is_visible("Cancel")
   tab.visit(each(address_of(backwater(0)), "/#reach=bad"))
   expect not tab.is_visible("Cancel") and listed(tab).size == 1

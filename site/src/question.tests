@@ -2,7 +2,7 @@
 import test_tabs { BoundingBox, BrowserTab, css, open_tab, wait }
 import ./charted { Charted }
 import ./helpers {
-  all_saved, backwater, eel_pie, listed, open_phone, open_with_saved, put, shelf_text,
+  all_saved, backwater, click_each, eel_pie, listed, open_phone, open_with_saved, put, shelf_text,
 }
 
 with test_tabs
@@ -38,15 +38,15 @@ table DraftStep | is_change: Bool {
 fn take_step(tab: BrowserTab, step: DraftStep, number: Int) {
   match step {
     :edit_square => put(tab, "Bank", "j{2 + number}")
-    :edit_and_undo => for label in ["Bank", "a2", "Undo"] { tab.click(label) }
+    :edit_and_undo => click_each(tab, ["Bank", "a2", "Undo"])
     :rename => tab.type("Name", "Ait {number}")
     :start_again => {
       raise_question(tab, "Discard")
-      for label in ["Discard it", "Chart a reach"] { tab.click(label) }
+      click_each(tab, ["Discard it", "Chart a reach"])
     }
     :edit_nothing => put(tab, "Bank", "a1")
     :refused_edit => put(tab, "Bank", "f5")
-    :come_back => for label in ["Reach 1, Sunbury", "Chart a reach"] { tab.click(label) }
+    :come_back => click_each(tab, ["Reach 1, Sunbury", "Chart a reach"])
   }
 }
 

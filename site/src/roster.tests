@@ -1,7 +1,7 @@
 import json
 import test_tabs { BrowserTab, css, open_tab }
 import ./helpers {
-  all_saved, backwater, charted_from, has_bird, dialog_says, eel_pie, figures, listed,
+  all_saved, backwater, charted_from, click_each, dialog_says, eel_pie, figures, has_bird, listed,
   open_with_saved, put, row, shelf_text, status, the_seven, the_seven_flipped, try_as, try_eel_pie,
   verdict,
 }
@@ -52,14 +52,14 @@ test "a reach that's named Sunbury isn't Sunbury" {
   tab.click("Reach 1, Sunbury")
   row(tab, route("hold hold"))
   expect figures(tab) == ["2", "4", "0 of 3"]
-  for label in ["Your reaches", "Row Sunbury"] { tab.click(label) }
+  click_each(tab, ["Your reaches", "Row Sunbury"])
   expect figures(tab) == ["1", "3", "0 of 3"]
 }
 
 test "a trial of a listed reach keeps its place, its name and its unfinished attempt" {
   set_time_limit(120s)
   tab = open_with_saved("own-reaches", shelf_text([eel_pie(mark: 7), backwater(0)]))
-  for label in ["Your reaches", "Row Eel Pie", "Row to e4", "Chart a reach"] { tab.click(label) }
+  click_each(tab, ["Your reaches", "Row Eel Pie", "Row to e4", "Chart a reach"])
   try_as(tab, "Ait")
   row(tab, the_seven(holds: 1))
   expect verdict(tab) == "4 birds in 8 strokes, 1 over the mark."
@@ -67,17 +67,17 @@ test "a trial of a listed reach keeps its place, its name and its unfinished att
     "Backwater 0 | 2 adults and 1 cygnet | 4 | none",
     "Eel Pie | 2 adults and 2 cygnets | 7 | 8",
   ]
-  for label in ["See your reaches", "Row Eel Pie"] { tab.click(label) }
+  click_each(tab, ["See your reaches", "Row Eel Pie"])
   expect figures(tab) == ["1", "7", "0 of 4"]
 }
 
 test "a mark that one tab lowers is the other's too, and Undo brings back a result as it was" {
   set_time_limit(120s)
   first = open_with_saved("own-reaches", shelf_text([eel_pie()]))
-  for label in ["Your reaches", "Row Eel Pie"] { first.click(label) }
+  click_each(first, ["Your reaches", "Row Eel Pie"])
   second = open_tab("/")
   row(second, the_seven())
-  for label in ["Restart", "Undo"] { second.click(label) }
+  click_each(second, ["Restart", "Undo"])
   expect verdict(second) == "4 birds in 7 strokes, 2 under the mark."
   first.click("Hint")
   expect status(first) == "The Swan Marker would row boat 1 to e4."
@@ -88,20 +88,18 @@ test "a mark that one tab lowers is the other's too, and Undo brings back a resu
 test "Remove asks first, forgets the attempt, and takes every tab that showed it to Sunbury" {
   saved = shelf_text([backwater(0), eel_pie()])
   tab = open_with_saved("own-reaches", saved)
-  for label in ["Your reaches", "Row Eel Pie", "Row to e4"] { tab.click(label) }
+  click_each(tab, ["Your reaches", "Row Eel Pie", "Row to e4"])
   other = open_tab("/")
-  for label in [
+  click_each(tab, [
     "Your reaches", "Remove Eel Pie", "Cancel", "Remove Backwater 0", "Remove it", "Close",
-  ] {
-    tab.click(label)
-  }
+  ])
 
   expect listed(tab).size == 1 and figures(tab) == ["1", "9", "0 of 4"]
 
-  for label in ["Your reaches", "Remove Eel Pie", "Remove it", "Close"] { tab.click(label) }
+  click_each(tab, ["Your reaches", "Remove Eel Pie", "Remove it", "Close"])
   expect tab.texts(css("h2")) == ["Sunbury"] and other.texts(css("h2")) == ["Sunbury"]
   tab.store(:local, "own-reaches", saved)
-  for label in ["Your reaches", "Row Eel Pie"] { tab.click(label) }
+  click_each(tab, ["Your reaches", "Row Eel Pie"])
   expect figures(tab) == ["0", "9", "0 of 4"]
 }
 
@@ -109,11 +107,11 @@ test "a damaged entry is left out with a notice, until the list is next saved" {
   saved = shelf_text([backwater(0), eel_pie()])
   (before, some(after)) = saved.cut_text(`,"hold"]`) else panic("no route ends in a hold")
   tab = open_with_saved("own-reaches", "{before}]{after}")
-  for label in ["Your reaches", "Row Backwater 0", "Row to e4"] { tab.click(label) }
+  click_each(tab, ["Your reaches", "Row Backwater 0", "Row to e4"])
   expect listed(tab) == ["Backwater 0 | 2 adults and 1 cygnet | 4 | none"]
   expect dialog_says(tab, "Your reaches", "Some saved results couldn't be used, and were left out.")
   expect not dialog_says(tab, "Ledger", left_out)
-  for label in ["Your reaches", "Remove Backwater 0", "Remove it", "Close"] { tab.click(label) }
+  click_each(tab, ["Your reaches", "Remove Backwater 0", "Remove it", "Close"])
   tab.reload()
   expect not dialog_says(tab, "Your reaches", left_out)
 }
@@ -123,9 +121,7 @@ test "a list that can't be read at all is empty, with a notice" {
   expect listed(tab).is_empty() and dialog_says(tab, "Your reaches", left_out)
 }
 
-fn flip(tab: BrowserTab, name: Str) {
-  for label in ["Your reaches", "Flip {name}"] { tab.click(label) }
-}
+fn flip(tab: BrowserTab, name: Str) { click_each(tab, ["Your reaches", "Flip {name}"]) }
 
 // The list is closed, and this reach is on show.
 fn shows(tab: BrowserTab, name: Str) -> Bool { tab.texts(css("h2")) == [name] }
@@ -182,14 +178,14 @@ test "a flipped reach has a mark of its own, which goes back to the original and
   row(tab, the_seven_flipped())
   expect verdict(tab) == "4 birds in 7 strokes, 2 under the mark."
   expect listed(tab) == [four_birds("Eel Pie flipped", "7 | 7"), four_birds("Eel Pie", "9 | 9")]
-  for label in ["Your reaches", "Row Eel Pie", "Row to e4"] { tab.click(label) }
+  click_each(tab, ["Your reaches", "Row Eel Pie", "Row to e4"])
   flip(tab, "Eel Pie flipped")
   expect shows(tab, "Eel Pie") and figures(tab) == ["1", "7", "0 of 4"]
   expect listed(tab) == [four_birds("Eel Pie flipped", "7 | 7"), four_birds("Eel Pie", "7 | 9")]
-  for label in ["Restart", "Hint"] { tab.click(label) }
+  click_each(tab, ["Restart", "Hint"])
   expect status(tab) == "The Swan Marker would row boat 1 to e4."
 
-  for label in ["Your reaches", "Copy link to Eel Pie flipped"] { tab.click(label) }
+  click_each(tab, ["Your reaches", "Copy link to Eel Pie flipped"])
   fragment = (tab.copied() else panic("nothing was copied")).cut('#').1 else panic("it's no link")
   friend = open_tab("/#{fragment}", browser: "friend")
   expect listed(friend) == [four_birds("Eel Pie flipped", "7 | none")]
@@ -204,11 +200,11 @@ test "a flipped reach has a mark of its own, which goes back to the original and
 test "Flip leaves the draft, and the original's unfinished attempt" {
   set_time_limit(120s)
   tab = open_tab("/")
-  for label in ["Reach 3, Penton Hook", "Chart a reach"] { tab.click(label) }
+  click_each(tab, ["Reach 3, Penton Hook", "Chart a reach"])
   try_as(tab, "The bend at Old Penton")
   row(tab, route("hold hold 1:b3 1:c4 2:d3 hold"))
   expect verdict(tab) == "3 birds in 6 strokes, which sets the mark."
-  for label in ["Row it again", "Hold water", "Chart a reach"] { tab.click(label) }
+  click_each(tab, ["Row it again", "Hold water", "Chart a reach"])
   put(tab, "Clover adult", "j3")
   tab.type("Name", "Ait")
   draft = tab.stored(:local, "draft")
@@ -219,7 +215,7 @@ test "Flip leaves the draft, and the original's unfinished attempt" {
   row(tab, route("hold hold 1:b4 1:c3 2:d4 hold"))
   expect verdict(tab) == "3 birds in 6 strokes, level with the mark."
 
-  for label in ["Your reaches", "Row The bend at Old Penton"] { tab.click(label) }
+  click_each(tab, ["Your reaches", "Row The bend at Old Penton"])
   expect figures(tab) == ["1", "6", "0 of 3"]
   tab.click("Chart a reach")
   expect tab.value("Name") == "Ait" and has_bird(tab, "Swan C1 at j3")
@@ -239,7 +235,7 @@ test "a full list refuses a new flip, and shows one that it has" {
   flip(tab, "Eel Pie")
   expect report(tab) == ["Your list is full at 30 reaches. Remove one, and flip it again."]
   expect all_saved(tab) == before
-  for label in ["Remove Backwater 7", "Remove it"] { tab.click(label) }
+  click_each(tab, ["Remove Backwater 7", "Remove it"])
   expect report(tab).is_empty()
   tab.click("Flip Eel Pie")
   expect shows(tab, "Eel Pie flipped") and listed(tab).size == 30
