@@ -1,7 +1,7 @@
 import test_tabs { BoundingBox, BrowserTab, css, open_tab, wait }
 import ./helpers {
-  backwater, button_for, click_each, eel_pie, figures, listed, open_phone, press_each, put, row,
-  shelf_text, status, tap_each, the_seven, the_seven_flipped, try_as, verdict,
+  backwater, button_for, click_each, eel_pie, eel_pie_line, figures, listed, open_phone, press_each,
+  put, row, shelf_text, shows, status, tap_each, the_seven, the_seven_flipped, try_as, verdict,
 }
 import ./layout { route }
 import ./reaches { reaches }
@@ -184,7 +184,7 @@ test "a reach is charted and tried by touch, with the river and the tools on the
   }
 
   expect verdict(tab) == "4 birds in 9 strokes, which sets the mark."
-  expect listed(tab) == ["Eel Pie | 2 adults and 2 cygnets | 9 | 9"]
+  expect listed(tab) == [eel_pie_line("9 | 9")]
 }
 
 test "a reach is flipped and rowed by touch, and its four buttons are on the screen" {
@@ -202,7 +202,7 @@ test "a reach is flipped and rowed by touch, and its four buttons are on the scr
 
   tab.tap("Flip {name}")
   wait(1s)
-  expect tab.texts(css("h2")) == ["{"W".repeat(16)} flipped"]
+  expect shows(tab, "{"W".repeat(16)} flipped")
   for stroke in the_seven_flipped(holds: 2) {
     for _ in 0..2 { tab.tap(button_for(stroke)) }
   }
@@ -246,7 +246,7 @@ test "on a narrow phone, Undo and the way on can both be tapped after a finish" 
   wait(2s)
   tab.finger_down("On to Shepperton", 22, 22)
   tab.finger_up()
-  expect tab.texts(css("h2")) == ["Shepperton"]
+  expect shows(tab, "Shepperton")
 }
 
 test "on any upright phone, the result of each of the twelve is clear of all else" {

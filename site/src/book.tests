@@ -1,5 +1,5 @@
 import test_tabs { css, open_tab, wait }
-import ./helpers { click_each, figures, open_with_saved, row }
+import ./helpers { click_each, figures, open_with_saved, row, shows }
 import ./layout { route }
 
 with test_tabs
@@ -28,7 +28,7 @@ test "the ledger keeps the best attempt, and the page its place, after a reload"
   expect tab.texts(css(".verdict")) == ["3 birds in 7 strokes, 3 over par."]
   tab.click("Reach 5, Windsor")
   tab.reload()
-  expect tab.texts(css("h2")) == ["Windsor"] and figures(tab) == ["0", "8", "0 of 4"]
+  expect shows(tab, "Windsor") and figures(tab) == ["0", "8", "0 of 4"]
   expect tab.texts(css("nav .done b")) == ["1"] and tab.count(css("nav .at-par")) == 0
 
   tab.click("Ledger")
@@ -103,7 +103,7 @@ test "saved text that makes no sense is a fresh start" {
   tab.store(:local, "ledger", `{"best":{"Sunbury":-3}}`)
   tab.store(:local, "reach", `"Atlantis"`)
   tab.reload()
-  expect tab.texts(css("h2")) == ["Sunbury"] and tab.count(css("nav .done")) == 0
+  expect shows(tab, "Sunbury") and tab.count(css("nav .done")) == 0
 }
 
 test "on a phone, the ledger's figures stay under their own headings" {

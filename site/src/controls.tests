@@ -2,7 +2,8 @@ import random
 import test_tabs { BrowserTab, css, open_tab }
 import ./game { Game, Stroke }
 import ./helpers {
-  after_strokes, button_for, expect_shows, figures, forecast, open_phone, status, tap_each,
+  after_strokes, button_for, expect_shows, figures, forecast, has_bird, open_phone, status,
+  tap_each,
 }
 import ./hints { hint_for }
 import ./reaches { reaches }
@@ -30,9 +31,7 @@ test "a finger's first tap on Hold water looks ahead, and its second holds" {
 
   tab.tap("Hold water")
   expect figures(tab)[0] == "1" and courses(tab).is_empty() and not is_waiting(tab)
-  for bird in ["Swan A1 at d2", "Cygnet A2 at d1", "Cygnet A3 at e2"] {
-    expect tab.count(css("[aria-label='{bird}']")) == 1
-  }
+  for bird in ["Swan A1 at d2", "Cygnet A2 at d1", "Cygnet A3 at e2"] { expect has_bird(tab, bird) }
 
   tab.tap("Hold water")
   expect figures(tab)[0] == "1"

@@ -2,7 +2,7 @@
 import test_tabs { css, open_tab }
 import ./helpers {
   backwater, click_each, figures, has_bird, open_with_saved, press_each, put, row, shelf_text,
-  status, the_seven, try_as, try_eel_pie, verdict,
+  shows, status, the_seven, try_as, try_eel_pie, verdict,
 }
 import ./layout { route }
 
@@ -49,7 +49,7 @@ test "a finish in 61 strokes keeps the draft, and one in 60 lists it" {
   row(tab, the_seven())
   expect verdict(tab) == "4 birds in 60 strokes, which sets the mark."
   tab.reload()
-  expect tab.texts(css("h2")) == ["Eel Pie"] and figures(tab) == ["0", "60", "0 of 4"]
+  expect shows(tab, "Eel Pie") and figures(tab) == ["0", "60", "0 of 4"]
   tab.click("Chart a reach")
   expect tab.value("Name") == ""
 }

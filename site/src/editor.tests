@@ -1,6 +1,6 @@
 import test_tabs { BrowserTab, css, open_tab }
 import ./helpers {
-  click_each, figures, has_bird, open_with_saved, press_each, put, row, status, the_seven,
+  click_each, figures, has_bird, open_with_saved, press_each, put, row, shows, status, the_seven,
   try_eel_pie, verdict,
 }
 import ./layout { route }
@@ -64,7 +64,7 @@ test "a draft outlasts a reload and a visit elsewhere, until it's discarded" {
   expect tab.value("Name") == "Ait" and described(tab, "b3") == "Current left, Boat 2"
 
   click_each(tab, ["Discard", "Discard it"])
-  expect tab.texts(css("h2")) == ["Shepperton"]
+  expect shows(tab, "Shepperton")
   tab.reload()
   tab.click("Chart a reach")
   expect tab.value("Name") == "" and tab.texts(css(".bird")) == ["A1", "A2", "A3", "A4"]
@@ -121,7 +121,7 @@ test "two tabs chart one draft, and neither undoes the other's work" {
   put(second, "Clover adult", "j2")
   expect first.texts(css(".bird")) == ["A1", "A2", "A3", "B1", "C1"] and first.is_disabled("Undo")
   click_each(second, ["Discard", "Discard it", "Chart a reach"])
-  expect first.texts(css("h2")) == ["Sunbury"]
+  expect shows(first, "Sunbury")
 }
 
 test "a tab that has lost its draft isn't pulled out of its game by the next one" {
@@ -135,7 +135,7 @@ test "a tab that has lost its draft isn't pulled out of its game by the next one
   first.reload()
   first.click("Row to e4")
   _ = open_draft()
-  expect first.texts(css("h2")) == ["Sunbury"] and figures(first)[0] == "1"
+  expect shows(first, "Sunbury") and figures(first)[0] == "1"
 }
 
 test "a saved draft that can't be read is no draft" {
@@ -187,7 +187,7 @@ test "a draft is discarded by the keys alone, and a second Enter by mistake keep
   tab = open_draft()
   tab_to(tab, "Discard")
   press_each(tab, "enter enter")
-  expect tab.texts(css("h2")) == ["Your draft"] and tab.is_focused("Discard")
+  expect shows(tab, "Your draft") and tab.is_focused("Discard")
   tab.press("enter")
   tab_to(tab, "Discard it")
   press_each(tab, "enter w")
@@ -205,7 +205,7 @@ test "a reach is flipped and rowed by the keys alone, whichever button opened th
     tab.press("enter")
   }
 
-  expect tab.texts(css("h2")) == ["Eel Pie flipped"]
+  expect shows(tab, "Eel Pie flipped")
   press_each(tab, "w w right enter right enter down enter right enter up up enter right enter w")
   expect verdict(tab) == "4 birds in 9 strokes, level with the mark."
 }

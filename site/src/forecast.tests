@@ -1,5 +1,5 @@
 import test_tabs { css, open_tab }
-import ./helpers { figures, row }
+import ./helpers { figures, has_bird, row }
 import ./layout { route }
 
 with test_tabs
@@ -15,7 +15,7 @@ test "pointing at a square shows where the birds will go, and they go there" {
   expect tab.attribute(css(".phantom"), "transform") == "translate(400 350) rotate(0)"
 
   tab.click("Row to e4")
-  expect tab.count(css(`[aria-label="Swan A1 at g6"], [aria-label="Cygnet A3 at f5"]`)) == 2
+  expect has_bird(tab, "Swan A1 at g6") and has_bird(tab, "Cygnet A3 at f5")
   expect tab.count(css(".course")) == 0
 }
 

@@ -1,10 +1,8 @@
-import ./helpers { bays }
+import ./helpers { after_strokes, bays }
 import ./layout { lay_out, route }
 
 fn played(boats: Str, birds: Str, strokes: Str) -> Game {
-  var game = Game(lay_out(bays, boats, birds))
-  for stroke in route(strokes) { game.play(stroke) }
-  game
+  after_strokes(Game(lay_out(bays, boats, birds)), route(strokes))
 }
 
 test "a family is counted on the stroke after its pen closes" {

@@ -1,6 +1,6 @@
 import random
 import test_tabs { BrowserTab, css, open_tab, wait }
-import ./helpers { expect_shows, figures, forecast, open_phone, tap_each }
+import ./helpers { boat_place, expect_shows, figures, forecast, open_phone, tap_each }
 import ./reaches { reaches }
 import ./shapes { center_x, center_y }
 import ./square { square }
@@ -23,7 +23,7 @@ test "a boat can be dragged, by one stroke however far it's pulled" {
   tab.point_at("Boat 1", each(200, 400), 30)
   expect figures(tab)[0] == "0" and tab.count(css(".course")) == 2
   tab.pointer_up()
-  expect figures(tab)[0] == "1" and tab.attribute("Boat 1", "aria-description") == "From d4 to e4"
+  expect figures(tab)[0] == "1" and boat_place(tab, 1) == "From d4 to e4"
 }
 
 test "a drag that ends on the bank or back on the boat costs nothing" {
@@ -48,7 +48,7 @@ test "a short pull is one stroke" {
   tab.finger_down("Boat 1", 26, 3)
   tab.finger_move("Boat 1", 34, -4)
   tab.finger_up()
-  expect figures(tab)[0] == "1" and tab.attribute("Boat 1", "aria-description") == "From d4 to d3"
+  expect figures(tab)[0] == "1" and boat_place(tab, 1) == "From d4 to d3"
 }
 
 // The point of a square that's nearest to another's middle, but `inset` percent from its edges.
@@ -97,7 +97,7 @@ test "a long pull that strays a little off its row still rows" {
   tab.finger_down("Boat 1", 45, 15)
   tab.finger_move("Boat 1", 150, each(-3.0, 34.0))
   tab.finger_up()
-  expect tab.attribute("Boat 1", "aria-description") == "From d4 to e4"
+  expect boat_place(tab, 1) == "From d4 to e4"
 }
 
 test "a tap that just misses a boat doesn't row it, and a drag does" {
@@ -114,7 +114,7 @@ test "a tap that just misses a boat doesn't row it, and a drag does" {
   tab.reload()
   expect figures(tab)[0] == "0"
   swipe(tab, square("f3"), square("f4"), 50)
-  expect figures(tab)[0] == "1" and tab.attribute("Boat 2", "aria-description") == "From f3 to f4"
+  expect figures(tab)[0] == "1" and boat_place(tab, 2) == "From f3 to f4"
 }
 
 // The finger lands on a boat's edge or near it, and wanders any way, but never 10 pixels.

@@ -94,19 +94,31 @@ pub fn forecast(tab: BrowserTab) -> Stroke? {
   route("{boat}:{tab.name_of(css(".aimed")).replace("Row to ", "")}")[0]
 }
 
+// Whether this is the only heading, so that no dialog or result covers it.
+pub fn shows(tab: BrowserTab, heading: Str) -> Bool { tab.texts(css("h2")) == [heading] }
+
+// `label` is as in "Swan A1 at f5".
+pub fn has_bird(tab: BrowserTab, label: Str) -> Bool {
+  tab.count(css(".bird[aria-label='{label}']")) == 1
+}
+
+// Where a boat lies, as in "From d4 to e4".
+pub fn boat_place(tab: BrowserTab, number: Int) -> Text? {
+  tab.attribute("Boat {number}", "aria-description")
+}
+
 // The page has this game's strokes and count, and each boat and bird is in its place.
 pub fn expect_shows(tab: BrowserTab, game: Game) {
   expect figures(tab)[0] == "{game.strokes.size}"
   expect figures(tab)[2] == "{game.counted.size} of {game.river.birds.size}"
   for i, bird in game.river.birds {
-    expect tab.count(css("[aria-label='{bird.title()} at {game.river.places[i].name()}']")) == 1
+    expect has_bird(tab, "{bird.title()} at {game.river.places[i].name()}")
   }
 
   // A finished reach has no buttons on its boats.
   if game.is_finished() { return }
   for i, boat in game.river.boats {
-    expect tab.attribute("Boat {i + 1}", "aria-description")
-      == "From {boat.stern.name()} to {boat.bow.name()}"
+    expect boat_place(tab, i + 1) == "From {boat.stern.name()} to {boat.bow.name()}"
   }
 }
 
@@ -124,11 +136,6 @@ pub fn drafted(edits: [(Tool, Str)]) -> Draft {
 pub fn put(tab: BrowserTab, tool: Str, places: Str) {
   tab.click(tool)
   for place in places.words() { tab.click(place) }
-}
-
-// `label` is as in "Swan A1 at f5".
-pub fn has_bird(tab: BrowserTab, label: Str) -> Bool {
-  tab.count(css(".bird[aria-label='{label}']")) == 1
 }
 
 // The seven strokes that finish Eel Pie, after so many holds.
@@ -179,12 +186,15 @@ pub fn verdict(tab: BrowserTab) -> Text {
   tab.texts(css(".verdict")).join("")
 }
 
-// What's saved once these have been listed, the first of them first.
-pub fn shelf_text(listed: [Charted]) -> Text {
+// The list once these have been listed, the first of them first.
+pub fn shelf_of(listed: [Charted]) -> Shelf {
   var shelf = Shelf()
   for reach in listed { expect shelf.add(reach) == :first }
-  json.encode(shelf)
+  shelf
 }
+
+// That list, as it's saved.
+pub fn shelf_text(listed: [Charted]) -> Text { json.encode(shelf_of(listed)) }
 
 // Each line of "Your reaches", as its name, birds, mark and best.
 pub fn listed(tab: BrowserTab) -> List<Text> {
@@ -192,6 +202,11 @@ pub fn listed(tab: BrowserTab) -> List<Text> {
   cells = tab.texts(css("dialog span[class*=field-]"))
   tab.click("Close")
   List.filled_by(cells.size / 4, i => cells[4 * i..4 * i + 4].join(" | "))
+}
+
+// What `listed` gives for Eel Pie or its flip, under any name. `mark_and_best` is as in "9 | none".
+pub fn eel_pie_line(mark_and_best: Str, name: Str = "Eel Pie") -> Text {
+  "{name} | 2 adults and 2 cygnets | {mark_and_best}"
 }
 
 // Whether the dialog that `button` opens has these words.

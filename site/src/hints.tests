@@ -1,5 +1,5 @@
 import test_tabs { css, open_tab }
-import ./helpers { figures, row, status }
+import ./helpers { after_strokes, boat_place, figures, row, status }
 import ./layout
 import ./reaches { reaches }
 
@@ -15,11 +15,7 @@ test "following the hints finishes a reach, however it was begun" (which: u8, pi
   for _ in 0..=reach.par() {
     match hint_for(game, reach.best_route()) else break {
       :try_next(stroke) => game.play(stroke)
-      :go_back(keep) => {
-        taken = copy game.strokes
-        game = reach.start()
-        for stroke in taken[..keep] { game.play(stroke) }
-      }
+      :go_back(keep) => game = after_strokes(reach.start(), game.strokes[..keep])
     }
   }
 
@@ -51,5 +47,5 @@ test "far from a finish, a hint offers to go back to the route" with test_tabs {
   row(tab, layout.route("1:e4 1:c4 1:b4 1:b3 1:b2"))
   tab.click("Hint")
   tab.click("Take back 4 strokes")
-  expect figures(tab)[0] == "1" and tab.attribute("Boat 1", "aria-description") == "From d4 to e4"
+  expect figures(tab)[0] == "1" and boat_place(tab, 1) == "From d4 to e4"
 }

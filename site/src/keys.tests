@@ -1,5 +1,5 @@
 import test_tabs { css, open_tab, wait }
-import ./helpers { expect_shows, figures, forecast, press_each, row }
+import ./helpers { boat_place, expect_shows, figures, forecast, press_each, row }
 import ./layout { route }
 import ./reaches { reaches }
 
@@ -37,14 +37,14 @@ test "a key for the bank, or for a boat that isn't there, does nothing" {
 test "Enter takes the stroke that's forecast, even if a hint has changed it" {
   tab = open_tab("/")
   press_each(tab, "up h enter")
-  expect tab.attribute("Boat 1", "aria-description") == "From d4 to e4"
+  expect boat_place(tab, 1) == "From d4 to e4"
   press_each(tab, "h enter")
-  expect tab.attribute("Boat 1", "aria-description") == "From e4 to f4"
+  expect boat_place(tab, 1) == "From e4 to f4"
 
   // Here the hint is to hold water.
   tab.click("Reach 3, Penton Hook")
   press_each(tab, "up h enter")
-  expect figures(tab)[0] == "1" and tab.attribute("Boat 1", "aria-description") == "From b4 to c4"
+  expect figures(tab)[0] == "1" and boat_place(tab, 1) == "From b4 to c4"
 }
 
 test "after a hint to hold water, Enter holds and doesn't press the last button again" {
@@ -58,14 +58,14 @@ test "after a hint to hold water, Enter holds and doesn't press the last button 
 test "a hint that's asked for twice is taken too, by Enter or by Space" {
   tab = open_tab("/")
   press_each(tab, each("h shift+tab h enter", "h up h space"))
-  expect tab.attribute("Boat 1", "aria-description") == "From d4 to e4"
+  expect boat_place(tab, 1) == "From d4 to e4"
 }
 
 test "a hint takes the focus from another boat's arrow" {
   tab = open_tab("/")
   tab.click("Reach 2, Shepperton")
   press_each(tab, "2 down h enter")
-  expect tab.attribute("Boat 1", "aria-description") == "From d3 to d4"
+  expect boat_place(tab, 1) == "From d3 to d4"
 }
 
 test "holding Enter down takes one stroke" {

@@ -1,7 +1,9 @@
 import random
 import test_tabs { BrowserTab, css, open_blank_tab, open_tab }
 import ./game { Game }
-import ./helpers { after_strokes, expect_shows, figures, open_with_saved, press_each, row }
+import ./helpers {
+  after_strokes, boat_place, expect_shows, figures, open_with_saved, press_each, row,
+}
 import ./layout { route }
 
 with test_tabs
@@ -60,7 +62,7 @@ test "saved strokes are played only as far as they make sense, and never to a fi
 test "an attempt that can't be read starts only its own reach afresh" {
   saved = `{"strokes":{"Sunbury":[{"row":[0,{"x":4,"y":3}]}],"Windsor":["capsize"]}}`
   tab = open_with_saved("logbook", saved)
-  expect figures(tab)[0] == "1" and tab.attribute("Boat 1", "aria-description") == "From d4 to e4"
+  expect figures(tab)[0] == "1" and boat_place(tab, 1) == "From d4 to e4"
   tab.click("Reach 5, Windsor")
   expect figures(tab)[0] == "0"
   tab.click("Ledger")

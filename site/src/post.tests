@@ -2,8 +2,8 @@ import codec
 import json
 import test_tabs { BrowserTab, css, open_tab }
 import ./helpers {
-  all_saved, backwater, click_each, eel_pie, figures, listed, open_with_saved, row, shelf_text,
-  status, the_seven, try_as, try_eel_pie, verdict,
+  all_saved, backwater, click_each, eel_pie, eel_pie_line, figures, listed, open_with_saved, row,
+  shelf_text, shows, status, the_seven, try_as, try_eel_pie, verdict,
 }
 
 with test_tabs
@@ -20,8 +20,6 @@ fn copy_eel_pie(tab: BrowserTab) -> Text {
   "/#{fragment}"
 }
 
-fn eel_pie_line(mark_and_best: Str) -> Text { "Eel Pie | 2 adults and 2 cygnets | {mark_and_best}" }
-
 test "two browsers trade a reach, and its mark" {
   set_time_limit(300s)
   first = open_tab("/")
@@ -30,7 +28,7 @@ test "two browsers trade a reach, and its mark" {
   original = copy_eel_pie(first)
 
   second = open_tab(original, browser: "friend")
-  expect second.texts(css("h2")) == ["Eel Pie"] and figures(second) == ["0", "9", "0 of 4"]
+  expect shows(second, "Eel Pie") and figures(second) == ["0", "9", "0 of 4"]
   expect listed(second) == [eel_pie_line("9 | none")]
   for (advice, holds, words) in [
     ("hold water", 0, "4 birds in 7 strokes, 2 under the mark."),
@@ -55,7 +53,7 @@ test "two browsers trade a reach, and its mark" {
   expect listed(first) == [eel_pie_line("7 | 8")]
   click_each(first, ["Your reaches", "Remove Eel Pie", "Remove it"])
   first.reload()
-  expect listed(first).is_empty() and first.texts(css("h2")) == ["Sunbury"]
+  expect listed(first).is_empty() and shows(first, "Sunbury")
 }
 
 test "a link acts once, and leaves a draft alone" {
@@ -64,7 +62,7 @@ test "a link acts once, and leaves a draft alone" {
   tab.type("Name", "Ait")
   name = `<b>"é" & 🦢 #%2F\`
   tab.visit("/?from=mail#{link.write(eel_pie(name: name))}")
-  expect tab.texts(css("h2")) == [name] and tab.address() == "/?from=mail"
+  expect shows(tab, name) and tab.address() == "/?from=mail"
   click_each(tab, ["Your reaches", css("td button", text: "Remove"), "Remove it", "Close"])
 
   tab.reload()
@@ -78,17 +76,17 @@ test "a link's tab comes back to its own reach after a reload, until it has gone
   (first, second) = (open_tab(address_of(eel_pie())), open_tab(address_of(backwater(0))))
   first.click("Row to e4")
   for tab in [second, first] { tab.reload() }
-  expect first.texts(css("h2")) == ["Eel Pie"] and second.texts(css("h2")) == ["Backwater 0"]
+  expect shows(first, "Eel Pie") and shows(second, "Backwater 0")
   second.click("Reach 2, Shepperton")
   second.reload()
-  expect second.texts(css("h2")) == ["Shepperton"]
+  expect shows(second, "Shepperton")
 }
 
 test "a link that's pasted over a dialog is seen" {
   tab = open_tab("/")
   tab.click("Your reaches")
   tab.visit(address_of(eel_pie()))
-  expect tab.texts(css("h2")) == ["Eel Pie"]
+  expect shows(tab, "Eel Pie")
 }
 
 test "a link that's pasted over a question is seen, and the answer is no" {

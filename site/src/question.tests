@@ -1,9 +1,7 @@
 // A yes drops only what it was asked about, and is never the double tap that raised the question.
 import test_tabs { BoundingBox, BrowserTab, css, open_tab, wait }
 import ./charted { Charted }
-import ./helpers {
-  all_saved, backwater, click_each, eel_pie, listed, open_phone, open_with_saved, put, shelf_text,
-}
+import ./helpers { all_saved, backwater, click_each, eel_pie, listed, open_phone, open_with_saved, put, shelf_text }
 
 with test_tabs
 

@@ -1,12 +1,11 @@
 import json
 import test_tabs { BrowserTab, css, open_tab }
 import ./helpers {
-  all_saved, backwater, charted_from, click_each, dialog_says, eel_pie, figures, has_bird, listed,
-  open_with_saved, put, row, shelf_text, status, the_seven, the_seven_flipped, try_as, try_eel_pie,
-  verdict,
+  all_saved, backwater, boat_place, charted_from, click_each, dialog_says, eel_pie, eel_pie_line,
+  figures, has_bird, listed, open_with_saved, put, row, shelf_of, shelf_text, shows, status,
+  the_seven, the_seven_flipped, try_as, try_eel_pie, verdict,
 }
 import ./layout { route }
-import ./shelf { Shelf }
 
 with test_tabs
 
@@ -19,7 +18,7 @@ test "a finished trial is listed, and the twelve's saves are untouched" {
   expect verdict(tab) == "4 birds in 9 strokes, which sets the mark."
   expect not tab.texts(css(".heading, .table, aside")).join(" ").lower_ascii().contains("par")
   for _ in 0..2 {
-    expect listed(tab) == ["Eel Pie | 2 adults and 2 cygnets | 9 | 9"]
+    expect listed(tab) == [eel_pie_line("9 | 9")]
     expect dialog_says(tab, "Ledger", "Nothing is entered yet.")
     tab.reload()
   }
@@ -63,10 +62,7 @@ test "a trial of a listed reach keeps its place, its name and its unfinished att
   try_as(tab, "Ait")
   row(tab, the_seven(holds: 1))
   expect verdict(tab) == "4 birds in 8 strokes, 1 over the mark."
-  expect listed(tab) == [
-    "Backwater 0 | 2 adults and 1 cygnet | 4 | none",
-    "Eel Pie | 2 adults and 2 cygnets | 7 | 8",
-  ]
+  expect listed(tab) == ["Backwater 0 | 2 adults and 1 cygnet | 4 | none", eel_pie_line("7 | 8")]
   click_each(tab, ["See your reaches", "Row Eel Pie"])
   expect figures(tab) == ["1", "7", "0 of 4"]
 }
@@ -97,7 +93,7 @@ test "Remove asks first, forgets the attempt, and takes every tab that showed it
   expect listed(tab).size == 1 and figures(tab) == ["1", "9", "0 of 4"]
 
   click_each(tab, ["Your reaches", "Remove Eel Pie", "Remove it", "Close"])
-  expect tab.texts(css("h2")) == ["Sunbury"] and other.texts(css("h2")) == ["Sunbury"]
+  expect shows(tab, "Sunbury") and shows(other, "Sunbury")
   tab.store(:local, "own-reaches", saved)
   click_each(tab, ["Your reaches", "Row Eel Pie"])
   expect figures(tab) == ["0", "9", "0 of 4"]
@@ -123,24 +119,13 @@ test "a list that can't be read at all is empty, with a notice" {
 
 fn flip(tab: BrowserTab, name: Str) { click_each(tab, ["Your reaches", "Flip {name}"]) }
 
-// The list is closed, and this reach is on show.
-fn shows(tab: BrowserTab, name: Str) -> Bool { tab.texts(css("h2")) == [name] }
-
-fn boat(tab: BrowserTab, number: Int) -> Text? {
-  tab.attribute("Boat {number}", "aria-description")
-}
-
 fn report(tab: BrowserTab) -> List<Text> { tab.texts(css("dialog .report p")) }
-
-fn four_birds(name: Str, mark_and_best: Str) -> Text {
-  "{name} | 2 adults and 2 cygnets | {mark_and_best}"
-}
 
 // Eel Pie is listed with a mark and a best of 9, and is flipped.
 fn open_flipped() -> BrowserTab {
-  var saved = Shelf()
   reach = eel_pie()
-  expect saved.add(reach) == :first and saved.enter(reach.plan, reach.route) == 9
+  var saved = shelf_of([reach])
+  expect saved.enter(reach.plan, reach.route) == 9
   tab = open_with_saved("own-reaches", json.encode(saved))
   flip(tab, "Eel Pie")
   tab
@@ -151,13 +136,12 @@ test "Flip lists a reach upside down and shows it, and the hints follow the flip
   tab = open_flipped()
   for _ in 0..2 {
     expect shows(tab, "Eel Pie flipped") and figures(tab) == ["0", "9", "0 of 4"]
-    expect boat(tab, 1) == "From c3 to d3"
+    expect boat_place(tab, 1) == "From c3 to d3"
     for bird in ["Swan A1 at f2", "Swan A2 at f1", "Cygnet A3 at f3", "Cygnet A4 at g1"] {
       expect has_bird(tab, bird)
     }
 
-    expect listed(tab)
-      == [four_birds("Eel Pie flipped", "9 | none"), four_birds("Eel Pie", "9 | 9")]
+    expect listed(tab) == [eel_pie_line("9 | none", name: "Eel Pie flipped"), eel_pie_line("9 | 9")]
     tab.reload()
   }
 
@@ -177,23 +161,23 @@ test "a flipped reach has a mark of its own, which goes back to the original and
   tab = open_flipped()
   row(tab, the_seven_flipped())
   expect verdict(tab) == "4 birds in 7 strokes, 2 under the mark."
-  expect listed(tab) == [four_birds("Eel Pie flipped", "7 | 7"), four_birds("Eel Pie", "9 | 9")]
+  expect listed(tab) == [eel_pie_line("7 | 7", name: "Eel Pie flipped"), eel_pie_line("9 | 9")]
   click_each(tab, ["Your reaches", "Row Eel Pie", "Row to e4"])
   flip(tab, "Eel Pie flipped")
   expect shows(tab, "Eel Pie") and figures(tab) == ["1", "7", "0 of 4"]
-  expect listed(tab) == [four_birds("Eel Pie flipped", "7 | 7"), four_birds("Eel Pie", "7 | 9")]
+  expect listed(tab) == [eel_pie_line("7 | 7", name: "Eel Pie flipped"), eel_pie_line("7 | 9")]
   click_each(tab, ["Restart", "Hint"])
   expect status(tab) == "The Swan Marker would row boat 1 to e4."
 
   click_each(tab, ["Your reaches", "Copy link to Eel Pie flipped"])
   fragment = (tab.copied() else panic("nothing was copied")).cut('#').1 else panic("it's no link")
   friend = open_tab("/#{fragment}", browser: "friend")
-  expect listed(friend) == [four_birds("Eel Pie flipped", "7 | none")]
+  expect listed(friend) == [eel_pie_line("7 | none", name: "Eel Pie flipped")]
   flip(friend, "Eel Pie flipped")
-  expect boat(friend, 1) == "From c4 to d4"
+  expect boat_place(friend, 1) == "From c4 to d4"
   expect listed(friend) == [
-    four_birds("Eel Pie flipped flipped", "7 | none"),
-    four_birds("Eel Pie flipped", "7 | none"),
+    eel_pie_line("7 | none", name: "Eel Pie flipped flipped"),
+    eel_pie_line("7 | none", name: "Eel Pie flipped"),
   ]
 }
 
@@ -211,7 +195,7 @@ test "Flip leaves the draft, and the original's unfinished attempt" {
 
   flip(tab, "The bend at Old Penton")
   expect shows(tab, "The bend at Old flipped") and figures(tab) == ["0", "6", "0 of 3"]
-  expect boat(tab, 1) == "From b3 to c3" and boat(tab, 2) == "From c4 to c5"
+  expect boat_place(tab, 1) == "From b3 to c3" and boat_place(tab, 2) == "From c4 to c5"
   row(tab, route("hold hold 1:b4 1:c3 2:d4 hold"))
   expect verdict(tab) == "3 birds in 6 strokes, level with the mark."
 

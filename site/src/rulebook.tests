@@ -1,4 +1,5 @@
 import test_tabs { css, open_tab }
+import ./helpers { has_bird }
 
 with test_tabs
 
@@ -6,7 +7,7 @@ test "a swan is startled from behind another bird, and the rulebook says that it
   tab = open_tab("/")
   tab.click("Reach 12, Abingdon")
   tab.hover("Row to c4")
-  expect tab.count(css("[aria-label='Cygnet A3 at d4']")) == 1
+  expect has_bird(tab, "Cygnet A3 at d4")
   expect tab.texts(css(".choices figcaption")) == ["A2 stays at e4"]
 
   tab.click("How to play")

@@ -1,14 +1,8 @@
-import ./helpers { backwater, eel_pie, the_seven }
+import ./helpers { backwater, eel_pie, shelf_of, the_seven }
 import ./layout { route }
 
 fn lines(shelf: Shelf) -> List<(Text, Int, Int?)> {
   shelf.listings.map(it => (it.reach.name, it.reach.mark(), it.best))
-}
-
-fn shelf_of(reaches: [Charted]) -> Shelf {
-  var shelf = Shelf()
-  for reach in reaches { expect shelf.add(reach) == :first }
-  shelf
 }
 
 test "a reach that arrives again keeps its place and name, and takes the lower mark and best" {
