@@ -1,19 +1,11 @@
-import test_tabs { BrowserTab, css, open_tab }
+import test_tabs { css, open_tab }
 import ./helpers {
-  click_each, figures, has_bird, open_with_saved, press_each, put, row, shows, status, the_seven,
-  try_eel_pie, verdict,
+  click_each, described, figures, has_bird, open_draft, open_with_saved, press_each, put, row,
+  shows, status, tab_to, the_seven, try_eel_pie, verdict,
 }
 import ./layout { route }
 
 with test_tabs
-
-fn open_draft() -> BrowserTab {
-  tab = open_tab("/")
-  tab.click("Chart a reach")
-  tab
-}
-
-fn described(tab: BrowserTab, place: Str) -> Text? { tab.attribute(place, "aria-description") }
 
 test "a draft begins as a nameless copy of the reach's start, and leaves its attempt alone" {
   tab = open_tab("/")
@@ -70,40 +62,6 @@ test "a draft outlasts a reload and a visit elsewhere, until it's discarded" {
   expect tab.value("Name") == "" and tab.texts(css(".bird")) == ["A1", "A2", "A3", "A4"]
 }
 
-test "Discard asks first, and a no keeps the draft and its Undo" {
-  tab = open_draft()
-  put(tab, "Alder cygnet", "g6")
-  tab.click("Discard")
-
-  // The charting keys don't reach the draft behind the question.
-  tab.press("z")
-  if each(true, false) { tab.click("Cancel") } else { tab.press("escape") }
-  expect has_bird(tab, "Cygnet A4 at g6")
-  tab.click("Undo")
-  expect tab.texts(css(".bird")) == ["A1", "A2", "A3"]
-
-  put(tab, "Alder cygnet", "g6")
-  click_each(tab, ["Discard", "Discard it", "Chart a reach"])
-  expect tab.texts(css(".bird")) == ["A1", "A2", "A3"] and tab.is_disabled("Undo")
-}
-
-test "Discard's question goes when another tab drops the draft, so it can't take the next one" {
-  (first, second) = (open_draft(), open_draft())
-  first.click("Discard")
-  expect first.is_visible("Discard your draft?")
-  click_each(second, ["Discard", "Discard it", "Chart a reach"])
-  expect not first.is_visible("Discard your draft?")
-}
-
-test "Discard's question goes when another tab changes the draft, and can be asked again" {
-  (first, second) = (open_draft(), open_draft())
-  first.click("Discard")
-  put(second, "Bank", "j3")
-  expect not first.is_visible("Discard your draft?") and described(first, "j3") == "Bank"
-  click_each(first, ["Discard", "Discard it", "Chart a reach"])
-  expect described(first, "j3") == "Current left"
-}
-
 test "the arrows stay on the chart, and come back to it from a tool" {
   tab = open_draft()
   press_each(tab, "up left down right")
@@ -153,15 +111,6 @@ test "with no room to save, a draft lasts as long as the page" {
     and tab.is_visible("Your changes couldn't be saved on this device.")
 }
 
-fn tab_to(tab: BrowserTab, label: Str) {
-  for _ in 0..40 {
-    if tab.is_focused(label) { break }
-    tab.press("tab")
-  }
-
-  expect tab.is_focused(label)
-}
-
 test "a reach is charted, tried and found in the list by the keys alone" {
   set_time_limit(180s)
   tab = open_tab("/")
@@ -181,17 +130,6 @@ test "a reach is charted, tried and found in the list by the keys alone" {
   expect verdict(tab) == "4 birds in 9 strokes, which sets the mark."
   tab.press("enter")
   expect tab.texts(css("td span[class*=field-]")) == ["Eel Pie", "2 adults and 2 cygnets", "9", "9"]
-}
-
-test "a draft is discarded by the keys alone, and a second Enter by mistake keeps it" {
-  tab = open_draft()
-  tab_to(tab, "Discard")
-  press_each(tab, "enter enter")
-  expect shows(tab, "Your draft") and tab.is_focused("Discard")
-  tab.press("enter")
-  tab_to(tab, "Discard it")
-  press_each(tab, "enter w")
-  expect figures(tab) == ["1", "4", "0 of 3"]
 }
 
 test "a reach is flipped and rowed by the keys alone, whichever button opened the list" {

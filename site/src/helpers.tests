@@ -1,10 +1,11 @@
 // Charts and steps that several files' tests use.
 import json
-import test_tabs { BrowserTab, css, open_blank_tab, wait }
+import test_tabs { BrowserTab, css, open_blank_tab, open_tab, wait }
 import ./charted { Charted }
 import ./draft { Draft }
 import ./game { Game, Stroke }
 import ./layout { route }
+import ./link
 import ./plan { Plan, Surface, Tool }
 import ./reaches { reaches }
 import ./shelf { Shelf }
@@ -64,6 +65,16 @@ pub fn tap_each(tab: BrowserTab, labels: [Text]) {
 // `keys` has spaces between them, as in "up h enter".
 pub fn press_each(tab: BrowserTab, keys: Str) {
   for key in keys.words() { tab.press(key) }
+}
+
+// Presses Tab until this control has the focus.
+pub fn tab_to(tab: BrowserTab, label: Str) {
+  for _ in 0..40 {
+    if tab.is_focused(label) { break }
+    tab.press("tab")
+  }
+
+  expect tab.is_focused(label)
 }
 
 pub fn button_for(stroke: Stroke) -> Text {
@@ -132,6 +143,15 @@ pub fn drafted(edits: [(Tool, Str)]) -> Draft {
   draft
 }
 
+pub fn open_draft() -> BrowserTab {
+  tab = open_tab("/")
+  tab.click("Chart a reach")
+  tab
+}
+
+// What a square of the draft has, as in "Current left, Boat 2".
+pub fn described(tab: BrowserTab, place: Str) -> Text? { tab.attribute(place, "aria-description") }
+
 // Picks a tool for charting, and presses each of the squares that are named.
 pub fn put(tab: BrowserTab, tool: Str, places: Str) {
   tab.click(tool)
@@ -167,6 +187,8 @@ pub fn charted_from(title: Str) -> Charted {
   reach = reaches.first_where(it => it.name == title) else panic("no such reach")
   Charted.checked(title, Plan(reach.start().river), reach.best_route()) else panic("no finish")
 }
+
+pub fn address_of(reach: Charted) -> Text { "/#{link.write(reach)}" }
 
 // From Sunbury, this charts Eel Pie and begins its trial.
 pub fn try_eel_pie(tab: BrowserTab) {

@@ -2,13 +2,11 @@ import codec
 import json
 import test_tabs { BrowserTab, css, open_tab }
 import ./helpers {
-  all_saved, backwater, click_each, eel_pie, eel_pie_line, figures, listed, open_with_saved, row,
-  shelf_text, shows, status, the_seven, try_as, try_eel_pie, verdict,
+  address_of, all_saved, backwater, click_each, eel_pie, eel_pie_line, figures, listed,
+  open_with_saved, row, shelf_text, shows, status, the_seven, try_as, try_eel_pie, verdict,
 }
 
 with test_tabs
-
-fn address_of(reach: Charted) -> Text { "/#{link.write(reach)}" }
 
 fn copy_eel_pie(tab: BrowserTab) -> Text {
   click_each(tab, ["Your reaches", "Copy link to Eel Pie"])
@@ -87,18 +85,6 @@ test "a link that's pasted over a dialog is seen" {
   tab.click("Your reaches")
   tab.visit(address_of(eel_pie()))
   expect shows(tab, "Eel Pie")
-}
-
-test "a link that's pasted over a question is seen, and the answer is no" {
-  tab = open_with_saved("own-reaches", shelf_text([backwater(0)]))
-  tab.click("Chart a reach")
-  tab.type("Name", "Ait")
-  click_each(tab, each(["Discard"], ["Your reaches", "Remove Backwater 0"]))
-  expect tab.is_visible("Cancel")
-  tab.visit(each(address_of(backwater(0)), "/#reach=bad"))
-  expect not tab.is_visible("Cancel") and listed(tab).size == 1
-  tab.click("Chart a reach")
-  expect tab.value("Name") == "Ait"
 }
 
 test "a full list refuses a link to a new reach, but takes a lower mark" {

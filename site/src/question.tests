@@ -1,9 +1,69 @@
 // A yes drops only what it was asked about, and is never the double tap that raised the question.
 import test_tabs { BoundingBox, BrowserTab, css, open_tab, wait }
 import ./charted { Charted }
-import ./helpers { all_saved, backwater, click_each, eel_pie, listed, open_phone, open_with_saved, put, shelf_text }
+import ./helpers {
+  address_of, all_saved, backwater, click_each, described, eel_pie, figures, has_bird, listed,
+  open_draft, open_phone, open_with_saved, press_each, put, shelf_text, shows, tab_to,
+}
 
 with test_tabs
+
+test "Discard asks first, and a no keeps the draft and its Undo" {
+  tab = open_draft()
+  put(tab, "Alder cygnet", "g6")
+  tab.click("Discard")
+
+  // The charting keys don't reach the draft behind the question.
+  tab.press("z")
+  if each(true, false) { tab.click("Cancel") } else { tab.press("escape") }
+  expect has_bird(tab, "Cygnet A4 at g6")
+  tab.click("Undo")
+  expect tab.texts(css(".bird")) == ["A1", "A2", "A3"]
+
+  put(tab, "Alder cygnet", "g6")
+  click_each(tab, ["Discard", "Discard it", "Chart a reach"])
+  expect tab.texts(css(".bird")) == ["A1", "A2", "A3"] and tab.is_disabled("Undo")
+}
+
+test "Discard's question goes when another tab drops the draft, so it can't take the next one" {
+  (first, second) = (open_draft(), open_draft())
+  first.click("Discard")
+  expect first.is_visible("Discard your draft?")
+  click_each(second, ["Discard", "Discard it", "Chart a reach"])
+  expect not first.is_visible("Discard your draft?")
+}
+
+test "Discard's question goes when another tab changes the draft, and can be asked again" {
+  (first, second) = (open_draft(), open_draft())
+  first.click("Discard")
+  put(second, "Bank", "j3")
+  expect not first.is_visible("Discard your draft?") and described(first, "j3") == "Bank"
+  click_each(first, ["Discard", "Discard it", "Chart a reach"])
+  expect described(first, "j3") == "Current left"
+}
+
+test "a draft is discarded by the keys alone, and a second Enter by mistake keeps it" {
+  tab = open_draft()
+  tab_to(tab, "Discard")
+  press_each(tab, "enter enter")
+  expect shows(tab, "Your draft") and tab.is_focused("Discard")
+  tab.press("enter")
+  tab_to(tab, "Discard it")
+  press_each(tab, "enter w")
+  expect figures(tab) == ["1", "4", "0 of 3"]
+}
+
+test "a link that's pasted over a question is seen, and the answer is no" {
+  tab = open_with_saved("own-reaches", shelf_text([backwater(0)]))
+  tab.click("Chart a reach")
+  tab.type("Name", "Ait")
+  click_each(tab, each(["Discard"], ["Your reaches", "Remove Backwater 0"]))
+  expect tab.is_visible("Cancel")
+  tab.visit(each(address_of(backwater(0)), "/#reach=bad"))
+  expect not tab.is_visible("Cancel") and listed(tab).size == 1
+  tab.click("Chart a reach")
+  expect tab.value("Name") == "Ait"
+}
 
 // After a pause, the page doesn't look at where the answer is pressed, which would need Chromium.
 fn raise_question(tab: BrowserTab, button: Str) {
