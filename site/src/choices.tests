@@ -2,7 +2,7 @@ import test_tabs { css, open_tab }
 
 with test_tabs
 
-test "the diagram goes clockwise from the right, as its words say" {
+test "the diagram of ties goes clockwise from the right, as its words say" {
   tab = open_tab("/")
   places = "0 0,20 0,0 20,-20 0,0 -20,40 0,20 20,0 40,-20 20,-40 0,-20 -20,0 -40,20 -20"
   for i, place in places.split(',').list() {

@@ -63,7 +63,7 @@ test "one tap takes a hint to hold water" {
   expect figures(tab)[0] == "1"
 }
 
-test "where no bird would move, the button shows that it's waiting for a second tap" {
+test "where no bird would move, Hold water shows that it's waiting for a second tap" {
   tab = open_phone()
   for name in "e4 e4 f4 f4 g4 g4".words() { tab.tap("Row to {name}") }
   expect not is_waiting(tab)

@@ -14,7 +14,7 @@ test "a family is counted on the stroke after its pen closes" {
   expect held.is_finished() and not closed.is_finished()
 }
 
-test "another boat's stroke holds the pen just as well" {
+test "a pen is held for its count by another boat's stroke" {
   expect played("b3-c3 i4-j4", "A:c1 a:d1", "1:d3 2:h4").is_finished()
 }
 

@@ -55,7 +55,7 @@ test "after a hint to hold water, Enter holds and doesn't press the last button 
   expect figures(tab) == ["4", "4", "3 of 3"]
 }
 
-test "a hint that's asked for twice is taken too, by Enter or by Space" {
+test "Enter or Space takes a hint that was asked for twice" {
   tab = open_tab("/")
   press_each(tab, each("h shift+tab h enter", "h up h space"))
   expect boat_place(tab, 1) == "From d4 to e4"

@@ -175,7 +175,7 @@ test "on any upright phone, the result of each of the twelve is clear of all els
   expect_card_is_clear_upright(tab)
 }
 
-test "so is each result of a trial, however wide its name" {
+test "on any upright phone, each result of a trial is clear of all else, however wide its name" {
   set_time_limit(180s)
   name = each("Eel Pie", "W".repeat(24), "WWWWWWWWWWWW W WWWWWWWWW")
   (listed_before, holds, words) =
@@ -191,7 +191,7 @@ test "so is each result of a trial, however wide its name" {
   expect_card_is_clear_upright(tab)
 }
 
-test "so is a card that keeps to the lower bank" {
+test "on any upright phone, a result on the lower bank is clear of all else" {
   set_time_limit(120s)
   tab = open_phone()
   name = each("Eel Pie", "W".repeat(24))

@@ -133,12 +133,12 @@ fn expect_discard_is_true_to_its_question(steps: [DraftStep], hearing: Hearing) 
   }
 }
 
-test "a yes drops the draft just when no step has changed or dropped it since the question" {
+test "after one step in another tab, a yes drops the draft just when that didn't change it" {
   set_time_limit(120s)
   expect_discard_is_true_to_its_question([each(DraftStep.all)], each(Hearing.all))
 }
 
-test "the same goes for several steps" (steps: DraftSteps, hearing: Hearing) {
+test "after several steps in another tab, a yes drops the draft just when none changed it" (steps: DraftSteps, hearing: Hearing) {
   set_time_limit(120s)
   expect_discard_is_true_to_its_question(steps, hearing)
 }

@@ -4,12 +4,12 @@ import ./reaches { reaches }
 
 fn start() -> Game { Game(lay_out(bays, "a3-b3", "A:c1 a:d1")) }
 
-test "it finds the shortest finish, when the limit is enough" {
+test "the search finds the shortest finish, when the limit is enough" {
   expect shortest_finish(start(), each(3, 4, 6)) == route("1:c3 1:d3 hold")
   expect shortest_finish(start(), each(0, 1, 2)) is none
 }
 
-test "it gives only the strokes that are still to come" {
+test "the search gives only the strokes that are still to come" {
   var game = start()
   for taken, stroke in route("1:c3 1:d3 hold") {
     game.play(stroke)
@@ -32,7 +32,7 @@ fn plain_fewest(game: Game, limit: Int) -> Int? {
 }
 
 // Random strokes seldom come near a finish, so each game strays from the end of a reach's route.
-test "it agrees with a plain search, one stroke off each route" {
+test "the search agrees with a plain one, one stroke off each route" {
   set_time_limit(120s)
   reach = reaches[each(0..reaches.size)]
   near_end = after_strokes(reach.start(), reach.best_route()[..reach.par() - 3])
