@@ -5,6 +5,7 @@ import ./helpers {
   address_of, all_saved, backwater, click_each, eel_pie, eel_pie_line, figures, listed,
   open_with_saved, row, shelf_text, shows, status, the_seven, try_as, try_eel_pie, verdict,
 }
+import ./layout { route }
 
 with test_tabs
 
@@ -78,6 +79,30 @@ test "a link's tab comes back to its own reach after a reload, until it has gone
   second.click("Reach 2, Shepperton")
   second.reload()
   expect shows(second, "Shepperton")
+}
+
+test "a reload in a trial comes back to the link's reach, while a new tab opens at the last visited" {
+  first = open_tab(address_of(eel_pie()))
+  first.click("Row to e4")
+  open_tab("/").click("Reach 5, Windsor")
+  first.click("Chart a reach")
+  try_as(first, "Ait")
+  row(first, route("hold hold"))
+  first.reload()
+  expect shows(first, "Eel Pie") and figures(first)[0] == "1"
+  expect shows(open_tab("/"), "Windsor")
+  first.click("Chart a reach")
+  expect first.value("Name") == "Ait"
+}
+
+test "a copied link keeps the sender's query, and so does the address once it's opened" {
+  tab = open_tab("/?from=mail#{link.write(eel_pie())}")
+  click_each(tab, ["Your reaches", "Copy link to Eel Pie"])
+  copied = tab.copied() else panic("nothing was copied")
+  (_, some(rest)) = copied.cut_text("/?from=mail#reach=") else panic("the query is gone")
+  friend = open_tab("/?from=mail#reach={rest}", browser: "friend")
+  expect shows(friend, "Eel Pie") and figures(friend)[..2] == ["0", "9"]
+  expect friend.address() == "/?from=mail"
 }
 
 test "a link that's pasted over a dialog is seen" {

@@ -138,7 +138,10 @@ test "after one step in another tab, a yes drops the draft just when that didn't
   expect_discard_is_true_to_its_question([each(DraftStep.all)], each(Hearing.all))
 }
 
-test "after several steps in another tab, a yes drops the draft just when none changed it" (steps: DraftSteps, hearing: Hearing) {
+test "after several steps in another tab, a yes drops the draft just when none changed it" (
+  steps: DraftSteps,
+  hearing: Hearing,
+) {
   set_time_limit(120s)
   expect_discard_is_true_to_its_question(steps, hearing)
 }

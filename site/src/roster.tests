@@ -1,9 +1,9 @@
 import json
 import test_tabs { BrowserTab, css, open_tab }
 import ./helpers {
-  all_saved, backwater, boat_place, charted_from, click_each, dialog_says, eel_pie, eel_pie_line,
-  figures, has_bird, listed, open_with_saved, put, row, shelf_of, shelf_text, shows, status,
-  the_seven, the_seven_flipped, try_as, try_eel_pie, verdict,
+  address_of, all_saved, backwater, boat_place, charted_from, click_each, described, dialog_says,
+  eel_pie, eel_pie_line, figures, has_bird, listed, open_with_saved, put, row, shelf_of, shelf_text,
+  shows, status, the_seven, the_seven_flipped, try_as, try_eel_pie, verdict,
 }
 import ./layout { route }
 
@@ -97,6 +97,15 @@ test "Remove asks first, forgets the attempt, and takes every tab that showed it
   tab.store(:local, "own-reaches", saved)
   click_each(tab, ["Your reaches", "Row Eel Pie"])
   expect figures(tab) == ["0", "9", "0 of 4"]
+}
+
+test "a finish doesn't bring back a reach whose removal this tab hasn't heard of" {
+  set_time_limit(120s)
+  tab = open_tab(address_of(backwater(0)))
+  row(tab, route("1:e4 1:f4 1:g4"))
+  tab.store(:local, "own-reaches", shelf_text([]), is_heard: false)
+  tab.click("Hold water")
+  expect shows(tab, "Sunbury") and listed(tab).is_empty()
 }
 
 test "a damaged entry is left out with a notice, until the list is next saved" {
@@ -204,6 +213,24 @@ test "Flip leaves the draft, and the original's unfinished attempt" {
   tab.click("Chart a reach")
   expect tab.value("Name") == "Ait" and has_bird(tab, "Swan C1 at j3")
   expect tab.stored(:local, "draft") == draft and not tab.is_disabled("Undo")
+}
+
+test "Flip ends a trial, and keeps the draft and its Undo" {
+  set_time_limit(120s)
+  tab = open_tab(address_of(eel_pie()))
+  tab.click("Chart a reach")
+  put(tab, "Bank", "j2")
+  try_as(tab, "Ait")
+  row(tab, route("hold hold"))
+  flip(tab, "Eel Pie")
+  expect shows(tab, "Eel Pie flipped") and figures(tab)[..2] == ["0", "9"]
+
+  tab.click("Chart a reach")
+  expect tab.value("Name") == "Ait" and described(tab, "j2") == "Bank"
+  tab.click("Try it")
+  expect figures(tab)[0] == "0"
+  click_each(tab, ["Return to charting", "Undo"])
+  expect described(tab, "j2") == "Current left"
 }
 
 test "a full list refuses a new flip, and shows one that it has" {
