@@ -4,20 +4,20 @@ import widgets/dialog
 import ./board { Board }
 import ./choices { Choices, TieOrder }
 import ./controls { Controls }
-import ./desk
-import ./editor { Squares, Toolbox }
+import ./draft_state
+import ./draft_view { Squares, Toolbox }
 import ./helm { Helm }
-import ./book { Book }
 import ./journey { Journey }
 import ./keys
+import ./ledger_view { LedgerView }
 import ./link
 import ./play
 import ./post
 import ./question { Question }
-import ./roster { Roster }
 import ./rulebook { Rulebook }
+import ./shelf_state
+import ./shelf_view { ShelfView }
 import ./tally { DraftHeading, Heading, Result, Tally }
-import ./own_reaches
 import ./turns
 
 // Whatever the player does, the ledger is only written for a finished attempt.
@@ -31,27 +31,27 @@ claim never uses Storage.set except [
   play.enter_in_ledger,
   play.keep_in_logbook,
   play.remember_reach,
-  desk.open,
-  desk.close,
-  desk.save,
-  own_reaches.add,
-  own_reaches.enter,
-  own_reaches.log,
-  own_reaches.remove,
+  draft_state.open,
+  draft_state.close,
+  draft_state.save,
+  shelf_state.add,
+  shelf_state.enter,
+  shelf_state.log,
+  shelf_state.remove,
   turns.in_turn,
 ]
 
 // No reach is removed unless the player says yes.
-claim before own_reaches.remove(_, _) { dialog.confirm returned true }
+claim before shelf_state.remove(_, _) { dialog.confirm returned true }
 
 // Nor is a draft dropped, unless its trial has just been finished.
-claim before desk.discard() { dialog.confirm returned true or own_reaches.enter called }
+claim before draft_state.discard() { dialog.confirm returned true or shelf_state.enter called }
 
 // Every question is asked in the way that ignores a double tap.
 claim never uses dialog.confirm except [question.ask]
 
 var shows_ledger = false
-var shows_roster = false
+var shows_shelf = false
 var shows_rules = false
 
 // A link may be pasted into a tab that's already open, where a dialog would hide what it brings.
@@ -59,7 +59,7 @@ task follow_links {
   restart on router.fragment()
 
   if not router.fragment().starts_with(link.prefix) { return }
-  (@shows_ledger, @shows_roster, @shows_rules) = (false, false, false)
+  (@shows_ledger, @shows_shelf, @shows_rules) = (false, false, false)
   post.open_link(router.fragment())
 }
 
@@ -80,12 +80,12 @@ view Page() {
       <button class="ghost" on.click={play.chart()}>
         <Icon name={icons.pencil_ruler}/>"Chart a reach"
       </button>
-      <button class="ghost" on.click={@shows_roster = true}>
+      <button class="ghost" on.click={@shows_shelf = true}>
         <Icon name={icons.map}/>"Your reaches"
       </button>
     </header>
     <Journey/>
-    if desk.shown is some(draft) {
+    if draft_state.shown is some(draft) {
       <div class="heading"><DraftHeading/></div>
       <div class="table"><div class="stage"><Squares plan={draft.plan}/></div></div>
       <aside><Toolbox name={draft.name}/></aside>
@@ -98,8 +98,8 @@ view Page() {
       <aside><Tally/><TieOrder/><Choices/></aside>
     }
     if @shows_rules { <Rulebook on.close={@shows_rules = false}/> }
-    if @shows_ledger { <Book on.close={@shows_ledger = false}/> }
-    if @shows_roster { <Roster on.close={@shows_roster = false}/> }
+    if @shows_ledger { <LedgerView on.close={@shows_ledger = false}/> }
+    if @shows_shelf { <ShelfView on.close={@shows_shelf = false}/> }
     <Question/>
   </main>
 }
@@ -108,7 +108,7 @@ view Stage() {
   <div class="stage" tabindex="-1">
     <Board scene={play.scene} outcome={play.outcome} chosen_boat={play.chosen_boat}/>
     if play.game.is_finished() {
-      <Result on.read_ledger={@shows_ledger = true} on.read_roster={@shows_roster = true}/>
+      <Result on.read_ledger={@shows_ledger = true} on.read_shelf={@shows_shelf = true}/>
     } else {
       <Helm/>
     }

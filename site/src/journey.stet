@@ -1,6 +1,6 @@
 // The map of the voyage, with a button for each reach.
 import ./commentary { against_par }
-import ./desk
+import ./draft_state
 import ./play
 import ./reaches { reaches }
 
@@ -11,7 +11,7 @@ pub view Journey() {
     </svg>
     for i, reach in reaches key i {
       best = play.ledger.strokes_at(reach.name)
-      is_on_show = i == play.reach_index and desk.shown is none
+      is_on_show = i == play.reach_index and draft_state.shown is none
       <button
         class="plain"
         class.done={best is not none}

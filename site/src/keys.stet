@@ -1,7 +1,7 @@
 // The keyboard.
 import widgets/shortcuts { Command }
 import ./chart { Direction }
-import ./desk
+import ./draft_state
 import ./game { Stroke }
 import ./play
 
@@ -34,14 +34,14 @@ const charting_commands: List<Command<ChartingOrder>> = [
 var listener = shortcuts.Listener()
 
 pub fn press(event: KeyEvent) {
-  if desk.shown is none { press_to_row(event) } else { press_to_chart(event) }
+  if draft_state.shown is none { press_to_row(event) } else { press_to_chart(event) }
 }
 
 fn press_to_chart(event: KeyEvent) {
   order = @listener.press(event, charting_commands) else return
   match order {
-    :move(direction) => desk.move_cursor(direction)
-    :take_back => desk.take_back()
+    :move(direction) => draft_state.move_cursor(direction)
+    :take_back => draft_state.take_back()
   }
 }
 

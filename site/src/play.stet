@@ -3,16 +3,16 @@ import storage
 import extra/undo
 import ./attempt { Attempt }
 import ./charted { Charted, longest_route }
-import ./desk
 import ./draft { Draft, first_lack }
+import ./draft_state
 import ./game { Stroke }
 import ./hints { Hint, hint_for }
 import ./ledger { Ledger }
 import ./logbook { Logbook }
 import ./notice
-import ./own_reaches
 import ./reaches { reaches }
 import ./shelf { Arrival, Listing }
+import ./shelf_state
 import ./turns { Turn, in_turn }
 import ./venue { Venue }
 
@@ -46,8 +46,8 @@ pub live reach_index: Int? = reaches.find_where(reach => @venue == :thames(reach
 // This has the newest mark, which may have been lowered since the attempt began.
 pub live listing: Listing? = match @venue {
   :thames(_) => none
-  :listed(reach) => own_reaches.shelf.find(reach.plan)
-  :trial(draft) => own_reaches.shelf.find(draft.plan)
+  :listed(reach) => shelf_state.shelf.find(reach.plan)
+  :trial(draft) => shelf_state.shelf.find(draft.plan)
 }
 
 pub live arrival = @attempt.arrival
@@ -64,14 +64,14 @@ task leave_removed_reach {
 }
 
 fn venue_for(key: Str) -> Venue {
-  if own_reaches.shelf.reach_for(key) is some(reach) { return :listed(reach) }
+  if shelf_state.shelf.reach_for(key) is some(reach) { return :listed(reach) }
   :thames(reaches.first_where(it => it.name == key) else reaches[0])
 }
 
 fn resumed(place: Venue) -> Attempt {
   match place {
     :thames(_) => @saved_logbook.value.resume(place)
-    :listed(_) => own_reaches.logbook.resume(place)
+    :listed(_) => shelf_state.logbook.resume(place)
     :trial(_) => Attempt(place)
   }
 }
@@ -85,7 +85,7 @@ fn show(place: Venue) {
 }
 
 pub fn visit(place: Venue) {
-  desk.close()
+  draft_state.close()
   show(place)
   remember_reach()
 }
@@ -103,15 +103,15 @@ fn remember_reach(is_linked: Bool = false) {
 
 pub fn chart() {
   forget_plans()
-  desk.open(@venue.start().river)
+  draft_state.open(@venue.start().river)
   if @is_trial { show(copy @mooring) }
 }
 
 pub fn try_draft() {
-  draft = desk.shown else return
+  draft = draft_state.shown else return
   if first_lack(draft.name, draft.plan) is some(lack) { return notice.say(lack.words()) }
   show(:trial(draft))
-  desk.close()
+  draft_state.close()
 }
 
 pub fn choose_boat(boat: Int) {
@@ -168,7 +168,7 @@ action finish_own_reach(before: Attempt, stroke: Stroke) {
     // This comes first, since a trial's finish mustn't be logged over a listed reach's attempt.
     advance(stroke)
     if before.venue is :listed(reach) {
-      mark = own_reaches.enter(turn, reach.plan, copy @game.strokes)
+      mark = shelf_state.enter(turn, reach.plan, copy @game.strokes)
       @attempt.arrival = mark.map(it => Arrival.again(it))
     } else if before.venue is :trial(draft) {
       finish_trial(turn, draft)
@@ -181,7 +181,7 @@ fn log_attempt() {
   current = copy @attempt
   match current.venue {
     :thames(_) => keep_in_logbook(current)
-    :listed(_) => own_reaches.log(current)
+    :listed(_) => shelf_state.log(current)
     :trial(_) => return
   }
 
@@ -194,16 +194,16 @@ fn finish_trial(turn: Turn, draft: Draft) {
   if @game.strokes.size > longest_route { return }
   reach =
     Charted.checked(draft.name, draft.plan, @game.strokes) else panic("the trial isn't a finish")
-  reception = own_reaches.add(turn, reach)
-  if own_reaches.shelf.find(reach.plan)?.reach is some(listed) {
+  reception = shelf_state.add(turn, reach)
+  if shelf_state.shelf.find(reach.plan)?.reach is some(listed) {
     // The finish stays on show, but now as one of the listed reach.
     visit(:listed(listed))
     @attempt = Attempt(:listed(listed))
     for stroke in reach.route { @attempt.play(stroke) }
-    _ = own_reaches.enter(turn, reach.plan, reach.route)
+    _ = shelf_state.enter(turn, reach.plan, reach.route)
 
     // If the list couldn't be saved, the draft is all that will outlast the page.
-    if own_reaches.is_saved { desk.discard_if_still(draft) }
+    if shelf_state.is_saved { draft_state.discard_if_still(draft) }
   }
 
   @attempt.arrival = reception

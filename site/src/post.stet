@@ -4,9 +4,9 @@ import router
 import ./charted { Charted }
 import ./link
 import ./notice
-import ./own_reaches
 import ./play
 import ./shelf { most_listed }
+import ./shelf_state
 import ./turns { Turn, in_turn }
 
 live page_address: Text = router.url.cut('#').0
@@ -28,8 +28,8 @@ pub action open_link(fragment: Text) {
 }
 
 fn take_in(turn: Turn, reach: Charted) {
-  _ = own_reaches.add(turn, reach)
-  if own_reaches.shelf.find(reach.plan) is some(listing) {
+  _ = shelf_state.add(turn, reach)
+  if shelf_state.shelf.find(reach.plan) is some(listing) {
     play.visit_linked(listing.reach)
   } else {
     notice.say("Your list is full at {most_listed} reaches. Remove one, and open the link again.")

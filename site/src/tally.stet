@@ -69,7 +69,7 @@ pub view Tally() {
   </ul>
 }
 
-pub view Result(on.read_ledger, on.read_roster) {
+pub view Result(on.read_ledger, on.read_shelf) {
   live strokes = play.game.strokes.size
 
   // The card keeps to the other bank from the last pens, so that they can be seen.
@@ -97,7 +97,7 @@ pub view Result(on.read_ledger, on.read_roster) {
       } else if play.is_trial {
         <button class="primary" autofocus on.click={play.chart()}>"Back to the draft"</button>
       } else {
-        <button class="primary" autofocus on.click={on.read_roster()}>"See your reaches"</button>
+        <button class="primary" autofocus on.click={on.read_shelf()}>"See your reaches"</button>
       }
     </div>
   </section>

@@ -23,7 +23,7 @@ fn line_for(reach: Reach, ledger: Ledger) -> Line {
   }
 }
 
-pub view Book(on.close) {
+pub view LedgerView(on.close) {
   live columns = [
     column("reach", "Reach", sortable: false),
     column("adults", "Adults", sortable: false),

@@ -4,12 +4,12 @@ import extra/data_table { column }
 import widgets/dialog
 import ./charted { Charted }
 import ./commentary { adults_and_cygnets, left_out }
-import ./desk
-import ./own_reaches
+import ./draft_state
 import ./play
 import ./post
 import ./question
 import ./shelf { Listing, most_listed }
+import ./shelf_state
 import ./turns { Turn, in_turn }
 
 // `id` is the plan's key, since names may repeat.
@@ -40,12 +40,12 @@ action ask_to_remove(click: PointerEvent, reach: Charted) {
     "Remove it",
   )
   @asked_about = none
-  if is_yes { await in_turn(turn => own_reaches.remove(turn, reach)) }
+  if is_yes { await in_turn(turn => shelf_state.remove(turn, reach)) }
 }
 
 // Another tab may remove the reach meanwhile.
 task withdraw_question {
-  run while @asked_about is some(reach) and not own_reaches.shelf.lists(reach)
+  run while @asked_about is some(reach) and not shelf_state.shelf.lists(reach)
 
   ask_to_remove.stop()
   @asked_about = none
@@ -59,19 +59,19 @@ type Report = copied(Copied) | no_room | no_finish(name: Text)
 // Lists the flipped reach and shows it, or says why not.
 fn visit_flipped(turn: Turn, reach: Charted) -> Report? {
   // It saves neither the draft, nor a best, nor an attempt.
-  claim never uses Storage.set except [own_reaches.add, desk.close, play.remember_reach]
+  claim never uses Storage.set except [shelf_state.add, draft_state.close, play.remember_reach]
 
   flipped = reach.flipped()
-  if flipped is some(it) { _ = own_reaches.add(turn, it) }
+  if flipped is some(it) { _ = shelf_state.add(turn, it) }
 
   // Even if this route is no use upside down, the flipped reach may be listed with another.
-  listing = own_reaches.shelf.find(reach.plan.flipped())
+  listing = shelf_state.shelf.find(reach.plan.flipped())
     else return if flipped is none { :no_finish(reach.name) } else { :no_room }
   play.visit(:listed(listing.reach))
   none
 }
 
-pub view Roster(on.close) {
+pub view ShelfView(on.close) {
   var report: Report? = none
   live columns = [
     column("name", "Name", sortable: false),
@@ -80,7 +80,7 @@ pub view Roster(on.close) {
     column("best", "Best", sortable: false),
     data_table.actions_column("Actions", width: 330),
   ]
-  live lines = own_reaches.shelf.listings.map(line_for)
+  live lines = shelf_state.shelf.listings.map(line_for)
   live table = data_table.table(@lines, line => line.id, @columns, query: data_table.Query {
     page_size: most_listed,
   })
@@ -119,7 +119,7 @@ pub view Roster(on.close) {
       </hgroup>
       <button on.click={on.close()}>"Close"</button>
     </header>
-    if own_reaches.is_damaged { <p class="alert warning">{left_out}</p> }
+    if shelf_state.is_damaged { <p class="alert warning">{left_out}</p> }
     if @lines.is_empty() {
       <p>"There are none yet. Chart a reach, or open a friend's link."</p>
     } else {
@@ -133,7 +133,7 @@ pub view Roster(on.close) {
                 "{@table.cell_text(line, field)}"
               }
             </span>
-          } else if own_reaches.shelf.reach_for(line.id) is some(reach) {
+          } else if shelf_state.shelf.reach_for(line.id) is some(reach) {
             <div class="row">
               <button aria-label="Row {line.name}" on.click={row(reach)}>"Row"</button>
               <button aria-label="Flip {line.name}" on.click={flip(reach)}>"Flip"</button>

@@ -2,7 +2,7 @@
 import icons { Icon }
 import ./board { DraftBoard }
 import ./chart { all_squares }
-import ./desk
+import ./draft_state
 import ./notice
 import ./plan { Plan, Surface, Tool }
 import ./play
@@ -19,11 +19,11 @@ pub view Squares(plan: Plan) {
       surface = plan.surfaces[i].title
       <button
         class="plain"
-        id={desk.button_id(square)}
-        tabindex={if square == desk.cursor { 0 } else { -1 }}
+        id={draft_state.button_id(square)}
+        tabindex={if square == draft_state.cursor { 0 } else { -1 }}
         aria-label={square.name()}
         aria-description={@occupants.get(square).map(it => "{surface}, {it}") else "{surface}"}
-        on.click={desk.use_tool(square)}
+        on.click={draft_state.use_tool(square)}
       ></button>
     }
   </div>
@@ -62,7 +62,7 @@ pub view Toolbox(name: Str) {
     </div>
     <p role="status">
       if notice.words.is_empty() {
-        <span class="muted">{advice(desk.tool)}</span>
+        <span class="muted">{advice(draft_state.tool)}</span>
       } else {
         <span class="danger">{notice.words}</span>
       }
@@ -71,20 +71,24 @@ pub view Toolbox(name: Str) {
       aria-label="Name"
       placeholder="Name this reach"
       value={name}
-      on.input={desk.rename(value)}
+      on.input={draft_state.rename(value)}
     />
     <div class="row">
       <button class="primary" on.click={play.try_draft()}><Icon name={icons.play}/>"Try it"</button>
-      <button disabled={not desk.can_undo} on.click={desk.take_back()}>
+      <button disabled={not draft_state.can_undo} on.click={draft_state.take_back()}>
         <Icon name={icons.undo_2}/>"Undo"
       </button>
-      <button on.click={desk.ask_to_discard(event)}><Icon name={icons.trash_2}/>"Discard"</button>
+      <button on.click={draft_state.ask_to_discard(event)}>
+        <Icon name={icons.trash_2}/>"Discard"
+      </button>
     </div>
   </div>
 }
 
 view ToolButton(tool: Tool, label: Str, ...button) {
-  <button aria-pressed={desk.tool == tool} on.click={desk.pick(tool)} ...>{label}</button>
+  <button aria-pressed={draft_state.tool == tool} on.click={draft_state.pick(tool)} ...>
+    {label}
+  </button>
 }
 
 table advice(tool: Tool) -> Str {
