@@ -9,8 +9,10 @@ import ./draft_view { Squares, Toolbox }
 import ./helm { Helm }
 import ./journey { Journey }
 import ./keys
+import ./ledger_state
 import ./ledger_view { LedgerView }
 import ./link
+import ./logbook_state
 import ./play
 import ./post
 import ./question { Question }
@@ -21,22 +23,22 @@ import ./tally { DraftHeading, Heading, Result, Tally }
 import ./turns
 
 // Whatever the player does, the ledger is only written for a finished attempt.
-claim before play.enter_in_ledger(attempt) { attempt.scene.game.is_finished() }
+claim before ledger_state.enter(attempt) { attempt.scene.game.is_finished() }
 
 // The twelve's ledger and logbook are never written for a reach of the player's own.
-claim before play.enter_in_ledger(attempt) { attempt.venue is :thames(_) }
-claim before play.keep_in_logbook(attempt) { attempt.venue is :thames(_) }
+claim before ledger_state.enter(attempt) { attempt.venue is :thames(_) }
+claim before logbook_state.keep_thames(attempt) { attempt.venue is :thames(_) }
 
 claim never uses Storage.set except [
-  play.enter_in_ledger,
-  play.keep_in_logbook,
+  ledger_state.enter,
+  logbook_state.keep_thames,
+  logbook_state.keep_listed,
   play.remember_reach,
   draft_state.open,
   draft_state.close,
   draft_state.save,
   shelf_state.add,
   shelf_state.enter,
-  shelf_state.log,
   shelf_state.remove,
   turns.in_turn,
 ]

@@ -1,6 +1,7 @@
 // The map of the voyage, with a button for each reach.
 import ./commentary { against_par }
 import ./draft_state
+import ./ledger_state
 import ./play
 import ./reaches { reaches }
 
@@ -10,7 +11,7 @@ pub view Journey() {
       <path d="M-50 15q50 14 100 0{"t100 0".repeat(reaches.size)}"/>
     </svg>
     for i, reach in reaches key i {
-      best = play.ledger.strokes_at(reach.name)
+      best = ledger_state.ledger.strokes_at(reach.name)
       is_on_show = i == play.reach_index and draft_state.shown is none
       <button
         class="plain"

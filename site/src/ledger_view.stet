@@ -4,8 +4,8 @@ import extra/data_table { column }
 import widgets/dialog
 import ./commentary { against_par, left_out }
 import ./ledger { Ledger }
+import ./ledger_state
 import ./pieces { Adult }
-import ./play
 import ./reaches { Reach, reaches }
 
 pub data Line { reach: Text, adults: Int, cygnets: Int, strokes: Int?, par: Int, result: Text }
@@ -32,27 +32,27 @@ pub view LedgerView(on.close) {
     column("par", "Par", sortable: false),
     column("result", "Result", sortable: false),
   ]
-  live lines = reaches.map(reach => line_for(reach, play.ledger))
+  live lines = reaches.map(reach => line_for(reach, ledger_state.ledger))
   live table = data_table.table(@lines, line => line.reach, @columns)
-  live totals = play.ledger.totals()
+  live totals = ledger_state.ledger.totals()
 
   <dialog.Dialog class="book" aria-label="The ledger" on.close={on.close()}>
     <header>
-      if play.ledger.is_complete() {
+      if ledger_state.ledger.is_complete() {
         <svg class="seal" viewBox="-62 -68 124 124" role="img" aria-label="The Swan Marker's seal">
           <Adult/>
         </svg>
       }
       <hgroup>
         <h2>
-          if play.ledger.is_complete() { "The final ledger" } else { "The ledger so far" }
+          if ledger_state.ledger.is_complete() { "The final ledger" } else { "The ledger so far" }
         </h2>
         <p>"{@totals.reaches} of {reaches.size} reaches counted"</p>
       </hgroup>
       <button on.click={on.close()}>"Close"</button>
     </header>
     <p class="total">{@totals.verdict()}</p>
-    if play.is_ledger_damaged {
+    if ledger_state.is_damaged {
       <p class="alert warning">{left_out}</p>
     }
     <data_table.Table table={@table} label="Strokes against par" cards={false}>

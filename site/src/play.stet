@@ -7,17 +7,14 @@ import ./draft { Draft, first_lack }
 import ./draft_state
 import ./game { Stroke }
 import ./hints { Hint, hint_for }
-import ./ledger { Ledger }
-import ./logbook { Logbook }
+import ./ledger_state
+import ./logbook_state
 import ./notice
 import ./reaches { reaches }
 import ./shelf { Arrival, Listing }
 import ./shelf_state
 import ./turns { Turn, in_turn }
 import ./venue { Venue }
-
-live saved_ledger = storage.slot("ledger", Ledger(), from_text: Ledger.from_text)
-live saved_logbook = storage.slot("logbook", Logbook(), from_text: Logbook.from_text)
 
 // This is only read as the page opens, so that another tab can't change the reach under the player.
 live last_visited = storage.slot("reach", "")
@@ -28,7 +25,7 @@ live linked = storage.slot("linked-reach", "", area: :session)
 
 // The reach to come back to after a trial.
 var mooring = venue_for(if @linked.value.is_empty() { @last_visited.value } else { @linked.value })
-var attempt = resumed(@mooring)
+var attempt = logbook_state.resume(@mooring)
 
 pub var chosen_boat = 0
 
@@ -37,8 +34,6 @@ pub var aim: Stroke? = none
 pub var hint: Hint? = none
 var history = undo.History<Attempt>.new()
 
-pub live ledger = @saved_ledger.value
-pub live is_ledger_damaged = @saved_ledger.is_unreadable or @ledger.is_salvaged
 pub live venue = @attempt.venue
 pub live is_trial = @venue is :trial(_)
 pub live reach_index: Int? = reaches.find_where(reach => @venue == :thames(reach))
@@ -68,17 +63,9 @@ fn venue_for(key: Str) -> Venue {
   :thames(reaches.first_where(it => it.name == key) else reaches[0])
 }
 
-fn resumed(place: Venue) -> Attempt {
-  match place {
-    :thames(_) => @saved_logbook.value.resume(place)
-    :listed(_) => shelf_state.logbook.resume(place)
-    :trial(_) => Attempt(place)
-  }
-}
-
 fn show(place: Venue) {
   forget_plans()
-  @attempt = resumed(place)
+  @attempt = logbook_state.resume(place)
   @chosen_boat = 0
   @history.clear()
   if place is not :trial(_) { @mooring = place }
@@ -149,7 +136,7 @@ pub fn take_stroke(stroke: Stroke) {
   }
 
   advance(stroke)
-  if @venue is :thames(_) and @game.is_finished() { enter_in_ledger(copy @attempt) }
+  if @venue is :thames(_) and @game.is_finished() { ledger_state.enter(copy @attempt) }
 }
 
 fn advance(stroke: Stroke) {
@@ -178,17 +165,9 @@ action finish_own_reach(before: Attempt, stroke: Stroke) {
 
 // Another tab may have gone elsewhere since, so this marks the reach too.
 fn log_attempt() {
-  current = copy @attempt
-  match current.venue {
-    :thames(_) => keep_in_logbook(current)
-    :listed(_) => shelf_state.log(current)
-    :trial(_) => return
-  }
-
-  remember_reach()
+  logbook_state.keep(copy @attempt)
+  if not @is_trial { remember_reach() }
 }
-
-fn keep_in_logbook(current: Attempt) { @saved_logbook.change(it => it.keep(current)) }
 
 fn finish_trial(turn: Turn, draft: Draft) {
   if @game.strokes.size > longest_route { return }
@@ -207,12 +186,6 @@ fn finish_trial(turn: Turn, draft: Draft) {
   }
 
   @attempt.arrival = reception
-}
-
-fn enter_in_ledger(finished: Attempt) {
-  claim Ledger.enter(_, finished) called
-
-  @saved_ledger.change(it => it.enter(finished))
 }
 
 pub fn take_back() {

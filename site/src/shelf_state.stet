@@ -1,18 +1,15 @@
-// What's saved of the player's own reaches. None of it is kept with the twelve's.
+// "Your reaches", as it's saved.
 import storage
-import ./attempt { Attempt }
 import ./charted { Charted }
 import ./game { Stroke }
-import ./logbook { Logbook }
+import ./logbook_state
 import ./plan { Plan }
 import ./shelf { Arrival, Shelf }
 import ./turns { Turn, list_key }
 
 live saved_shelf = storage.slot(list_key, Shelf(), from_text: Shelf.from_text)
-live saved_logbook = storage.slot("own-logbook", Logbook(), from_text: Logbook.from_text)
 
 pub live shelf = @saved_shelf.value
-pub live logbook = @saved_logbook.value
 pub live is_damaged = @saved_shelf.is_unreadable or @shelf.is_salvaged
 pub live is_saved = not @saved_shelf.has_failed
 
@@ -23,12 +20,10 @@ pub fn enter(_turn: Turn, plan: Plan, route: [Stroke]) -> Int? {
   @saved_shelf.change(it => it.enter(plan, route))
 }
 
-pub fn log(attempt: Attempt) { @saved_logbook.change(it => it.keep(attempt)) }
-
 pub fn remove(_turn: Turn, reach: Charted) {
   // Another tab may have removed it already, and listed its river under another name.
   @saved_shelf.read_again()
   if not @shelf.lists(reach) { return }
   @saved_shelf.change(it => it.remove(reach.plan))
-  @saved_logbook.change(it => it.forget(reach.plan.key()))
+  logbook_state.forget(reach)
 }

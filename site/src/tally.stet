@@ -3,6 +3,7 @@ import ./chart { rows }
 import ./charted { longest_route }
 import ./commentary { against_mark, against_par, members }
 import ./game { Standing }
+import ./ledger_state
 import ./play
 import ./reaches { reaches }
 import ./shelf { Arrival, most_listed }
@@ -85,7 +86,7 @@ pub view Result(on.read_ledger, on.read_shelf) {
     <div class="row">
       <button on.click={play.restart()}>"Row it again"</button>
       if play.reach_index is some(index) {
-        if play.ledger.next_after(index) is some(next) {
+        if ledger_state.ledger.next_after(index) is some(next) {
           <button class="primary" autofocus on.click={play.visit(:thames(reaches[next]))}>
             "On to {reaches[next].name}"
           </button>
