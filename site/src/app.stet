@@ -13,6 +13,7 @@ import ./ledger_state
 import ./ledger_view { LedgerView }
 import ./link
 import ./logbook_state
+import ./mooring
 import ./play
 import ./post
 import ./question { Question }
@@ -33,7 +34,8 @@ claim never uses Storage.set except [
   ledger_state.enter,
   logbook_state.keep_thames,
   logbook_state.keep_listed,
-  play.remember_reach,
+  mooring.save,
+  mooring.pin,
   draft_state.open,
   draft_state.close,
   draft_state.save,

@@ -1,5 +1,4 @@
 // The state of play, and all that the player can do to it.
-import storage
 import extra/undo
 import ./attempt { Attempt }
 import ./charted { Charted, longest_route }
@@ -9,6 +8,7 @@ import ./game { Stroke }
 import ./hints { Hint, hint_for }
 import ./ledger_state
 import ./logbook_state
+import ./mooring
 import ./notice
 import ./reaches { reaches }
 import ./shelf { Arrival, Listing }
@@ -16,16 +16,7 @@ import ./shelf_state
 import ./turns { Turn, in_turn }
 import ./venue { Venue }
 
-// This is only read as the page opens, so that another tab can't change the reach under the player.
-live last_visited = storage.slot("reach", "")
-
-// The reach that a link brought to this tab, until it goes to another. Tabs that were opened
-// together each come back to their own after a reload.
-live linked = storage.slot("linked-reach", "", area: :session)
-
-// The reach to come back to after a trial.
-var mooring = venue_for(if @linked.value.is_empty() { @last_visited.value } else { @linked.value })
-var attempt = logbook_state.resume(@mooring)
+var attempt = logbook_state.resume(mooring.venue)
 
 pub var chosen_boat = 0
 
@@ -58,40 +49,24 @@ task leave_removed_reach {
   show(:thames(reaches[0]))
 }
 
-fn venue_for(key: Str) -> Venue {
-  if shelf_state.shelf.reach_for(key) is some(reach) { return :listed(reach) }
-  :thames(reaches.first_where(it => it.name == key) else reaches[0])
-}
-
 fn show(place: Venue) {
   forget_plans()
   @attempt = logbook_state.resume(place)
   @chosen_boat = 0
   @history.clear()
-  if place is not :trial(_) { @mooring = place }
+  mooring.move_to(place)
 }
 
 pub fn visit(place: Venue) {
   draft_state.close()
   show(place)
-  remember_reach()
-}
-
-pub fn visit_linked(reach: Charted) {
-  visit(:listed(reach))
-  remember_reach(is_linked: true)
-}
-
-fn remember_reach(is_linked: Bool = false) {
-  key = @venue.key()
-  @last_visited.set(key)
-  if is_linked { @linked.set(key) } else if @linked.value != key { @linked.set("") }
+  mooring.save()
 }
 
 pub fn chart() {
   forget_plans()
   draft_state.open(@venue.start().river)
-  if @is_trial { show(copy @mooring) }
+  if @is_trial { show(copy mooring.venue) }
 }
 
 pub fn try_draft() {
@@ -163,10 +138,10 @@ action finish_own_reach(before: Attempt, stroke: Stroke) {
   })
 }
 
-// Another tab may have gone elsewhere since, so this marks the reach too.
+// Another tab may have gone elsewhere since, so this saves the mooring too.
 fn log_attempt() {
   logbook_state.keep(copy @attempt)
-  if not @is_trial { remember_reach() }
+  if not @is_trial { mooring.save() }
 }
 
 fn finish_trial(turn: Turn, draft: Draft) {

@@ -3,6 +3,7 @@ import browser
 import router
 import ./charted { Charted }
 import ./link
+import ./mooring
 import ./notice
 import ./play
 import ./shelf { most_listed }
@@ -30,7 +31,8 @@ pub action open_link(fragment: Text) {
 fn take_in(turn: Turn, reach: Charted) {
   _ = shelf_state.add(turn, reach)
   if shelf_state.shelf.find(reach.plan) is some(listing) {
-    play.visit_linked(listing.reach)
+    play.visit(:listed(listing.reach))
+    mooring.pin()
   } else {
     notice.say("Your list is full at {most_listed} reaches. Remove one, and open the link again.")
   }

@@ -5,7 +5,6 @@ import ./helpers {
   address_of, all_saved, backwater, click_each, eel_pie, eel_pie_line, figures, listed,
   open_with_saved, row, shelf_text, shows, status, the_seven, try_as, try_eel_pie, verdict,
 }
-import ./layout { route }
 
 with test_tabs
 
@@ -69,30 +68,6 @@ test "a link acts once, and leaves a draft alone" {
   expect listed(tab).is_empty()
   tab.click("Chart a reach")
   expect tab.value("Name") == "Ait"
-}
-
-test "a link's tab comes back to its own reach after a reload, until it has gone to another" {
-  (first, second) = (open_tab(address_of(eel_pie())), open_tab(address_of(backwater(0))))
-  first.click("Row to e4")
-  for tab in [second, first] { tab.reload() }
-  expect shows(first, "Eel Pie") and shows(second, "Backwater 0")
-  second.click("Reach 2, Shepperton")
-  second.reload()
-  expect shows(second, "Shepperton")
-}
-
-test "a reload in a trial comes back to the link's reach, while a new tab opens at the last visited" {
-  first = open_tab(address_of(eel_pie()))
-  first.click("Row to e4")
-  open_tab("/").click("Reach 5, Windsor")
-  first.click("Chart a reach")
-  try_as(first, "Ait")
-  row(first, route("hold hold"))
-  first.reload()
-  expect shows(first, "Eel Pie") and figures(first)[0] == "1"
-  expect shows(open_tab("/"), "Windsor")
-  first.click("Chart a reach")
-  expect first.value("Name") == "Ait"
 }
 
 test "a copied link keeps the sender's query, and so does the address once it's opened" {

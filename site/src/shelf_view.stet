@@ -5,6 +5,7 @@ import widgets/dialog
 import ./charted { Charted }
 import ./commentary { adults_and_cygnets, left_out }
 import ./draft_state
+import ./mooring
 import ./play
 import ./post
 import ./question
@@ -59,7 +60,7 @@ type Report = copied(Copied) | no_room | no_finish(name: Text)
 // Lists the flipped reach and shows it, or says why not.
 fn visit_flipped(turn: Turn, reach: Charted) -> Report? {
   // It saves neither the draft, nor a best, nor an attempt.
-  claim never uses Storage.set except [shelf_state.add, draft_state.close, play.remember_reach]
+  claim never uses Storage.set except [shelf_state.add, draft_state.close, mooring.save]
 
   flipped = reach.flipped()
   if flipped is some(it) { _ = shelf_state.add(turn, it) }
