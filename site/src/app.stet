@@ -1,6 +1,7 @@
 import icons { Icon }
 import router
 import widgets/dialog
+import ./aiming
 import ./board { Board }
 import ./choices { Choices, TieOrder }
 import ./controls { Controls }
@@ -110,7 +111,7 @@ view Page() {
 
 view Stage() {
   <div class="stage" tabindex="-1">
-    <Board scene={play.scene} outcome={play.outcome} chosen_boat={play.chosen_boat}/>
+    <Board scene={play.scene} outcome={aiming.outcome} chosen_boat={aiming.chosen_boat}/>
     if play.game.is_finished() {
       <Result on.read_ledger={@shows_ledger = true} on.read_shelf={@shows_shelf = true}/>
     } else {

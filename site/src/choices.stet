@@ -1,4 +1,5 @@
 // The order that settles ties, and each startled adult's reason for going where it does.
+import ./aiming
 import ./glide { tie_order }
 import ./play
 import ./reactions { Reaction }
@@ -21,11 +22,15 @@ pub view TieOrder() {
 }
 
 pub view Choices() {
-  live shown = play.outcome else play.scene
+  live shown = aiming.outcome else play.scene
 
   <section class="choices">
     <h3>
-      if play.outcome is none { "Startled by the last stroke" } else { "This stroke would startle" }
+      if aiming.outcome is none {
+        "Startled by the last stroke"
+      } else {
+        "This stroke would startle"
+      }
     </h3>
     <div>
       for reaction in @shown.reactions {
@@ -40,7 +45,7 @@ pub view Choices() {
     </div>
     if @shown.reactions.any(reaction => reaction.cause is :startled(_)) {
       <p>"Numbers are steps to the nearest boat. Gold lost a tie."</p>
-    } else if play.outcome is none and play.game.strokes.is_empty() {
+    } else if aiming.outcome is none and play.game.strokes.is_empty() {
       <p>"Nobody yet. Point at an arrow to look ahead."</p>
     } else {
       <p>"Nobody."</p>

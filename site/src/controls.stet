@@ -1,11 +1,12 @@
 // The line of news and the buttons under the picture.
 import icons { Icon }
+import ./aiming
 import ./notice
 import ./play
 import ./stroke_button { StrokeButton }
 
 pub view Controls(is_by_touch: Bool) {
-  live awaits_tap = is_by_touch and play.aim == :hold
+  live awaits_tap = is_by_touch and aiming.aim == :hold
 
   <div class="controls">
     <p role="status"><News/></p>
@@ -31,7 +32,7 @@ pub view Controls(is_by_touch: Bool) {
           <Icon name={icons.arrow_left}/>"Charting"
         </button>
       } else {
-        <button disabled={play.game.is_finished()} on.click={play.ask_for_hint()}>
+        <button disabled={play.game.is_finished()} on.click={aiming.ask_for_hint()}>
           <Icon name={icons.lightbulb}/>"Hint"
         </button>
       }
@@ -42,7 +43,7 @@ pub view Controls(is_by_touch: Bool) {
 view News() {
   if not notice.words.is_empty() {
     <span class="danger">{notice.words}</span>
-  } else if play.hint is some(hint) {
+  } else if aiming.hint is some(hint) {
     "{hint.words()}"
     if hint is :go_back(keep) {
       " "

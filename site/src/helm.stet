@@ -1,6 +1,7 @@
 // The buttons that lie over the picture: one on each boat, and one on each square that the chosen
 // boat can row to.
 import icons { Icon }
+import ./aiming
 import ./chart { Direction }
 import ./game { Stroke }
 import ./play
@@ -13,7 +14,7 @@ pub view Helm() {
   <div class="helm">
     for i, boat in play.game.river.boats key i {
       <BoatButton index={i} boat={boat}/>
-      if i == play.chosen_boat {
+      if i == aiming.chosen_boat {
         for to in play.game.river.targets(i) key (to.x, to.y) {
           <Target index={i} boat={boat} to={to}/>
         }
@@ -30,7 +31,7 @@ view BoatButton(index: Int, boat: Boat) {
   live tall = 3 - @wide
 
   fn grab(event: PointerEvent) {
-    play.choose_boat(index)
+    aiming.choose_boat(index)
     @grip = if event.button == 0 { Grip(event) } else { none }
     @pulled = none
   }
@@ -41,9 +42,9 @@ view BoatButton(index: Int, boat: Boat) {
     if @grip?.is_dragging != true { return }
     x = 100.0 * (F64(@corner.x) + event.x / event.width * F64(@wide))
     y = 100.0 * (F64(@corner.y) + event.y / event.height * F64(@tall))
-    if @pulled is some(stroke) { play.look_away(stroke) }
+    if @pulled is some(stroke) { aiming.look_away(stroke) }
     @pulled = pulled_to(boat, Point(x, y)).map(to => Stroke.row(index, to))
-    if @pulled is some(stroke) { play.aim_at(stroke) }
+    if @pulled is some(stroke) { aiming.aim_at(stroke) }
   }
 
   // A hint, a key or another finger may have aimed since the boat was grabbed.
@@ -51,20 +52,20 @@ view BoatButton(index: Int, boat: Boat) {
     if @grip?.landing.id != event.id { return }
     @grip = none
     stroke = @pulled.take() else return
-    if play.aim != stroke { return }
-    if is_canceled { play.look_away(stroke) } else { play.take_stroke(stroke) }
+    if aiming.aim != stroke { return }
+    if is_canceled { aiming.look_away(stroke) } else { play.take_stroke(stroke) }
   }
 
   <button
     class="plain grip"
     aria-label="Boat {index + 1}"
     aria-description="From {boat.stern.name()} to {boat.bow.name()}"
-    aria-pressed={index == play.chosen_boat}
+    aria-pressed={index == aiming.chosen_boat}
     style.grid-column-start={@corner.x + 1}
     style.grid-column-end={@corner.x + 1 + @wide}
     style.grid-row-start={@corner.y + 1}
     style.grid-row-end={@corner.y + 1 + @tall}
-    on.click={play.choose_boat(index)}
+    on.click={aiming.choose_boat(index)}
     on.pointerdown={grab(event)}
     on.pointermove={drag(event)}
     on.pointerup={let_go(event)}
@@ -74,7 +75,7 @@ view BoatButton(index: Int, boat: Boat) {
 
 view Target(index: Int, boat: Boat, to: Square) {
   live stroke = Stroke.row(index, to)
-  live is_hinted = play.hint == :try_next(@stroke)
+  live is_hinted = aiming.hint == :try_next(@stroke)
   live heading = Direction.all.first_where(it => boat.covers(it.turned(2).from(to)))
 
   <StrokeButton
@@ -84,7 +85,7 @@ view Target(index: Int, boat: Boat, to: Square) {
     style.grid-column-start={to.x + 1}
     style.grid-row-start={to.y + 1}
     class.hinted={@is_hinted}
-    class.aimed={play.aim == @stroke}
+    class.aimed={aiming.aim == @stroke}
   >
     if @heading is some(heading) {
       <span style.rotate="{heading.degrees}deg"><Icon name={icons.arrow_right}/></span>

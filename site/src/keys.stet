@@ -1,5 +1,6 @@
 // The keyboard.
 import widgets/shortcuts { Command }
+import ./aiming
 import ./chart { Direction }
 import ./draft_state
 import ./game { Stroke }
@@ -48,26 +49,26 @@ fn press_to_chart(event: KeyEvent) {
 fn press_to_row(event: KeyEvent) {
   order = @listener.press(event, @commands) else return
   match order {
-    :choose(boat) => play.choose_boat(boat)
+    :choose(boat) => aiming.choose_boat(boat)
     :steer(direction) => steer(direction)
     :hold => if not event.repeat { play.take_stroke(:hold) }
     :take_back => play.take_back()
     :restart => play.restart()
-    :hint => play.ask_for_hint()
+    :hint => aiming.ask_for_hint()
   }
 }
 
 // For Enter or Space on a stroke's button. The forecast wins, in case the pointer has moved it.
 pub fn confirm(event: KeyEvent, stroke: Stroke) {
-  if not event.repeat { play.take_stroke(play.aim else stroke) }
+  if not event.repeat { play.take_stroke(aiming.aim else stroke) }
 }
 
 // Either end of a boat can turn sideways, so a second press aims the other end.
 fn steer(direction: Direction) {
-  index = play.chosen_boat
+  index = aiming.chosen_boat
   boat = play.game.river.boats[index]
   squares = [direction.from(boat.bow), direction.from(boat.stern)]
   open = squares.filter(to => play.can_take(:row(index, to)))
-  to = open.min_by(square => play.aim == :row(index, square)) else return
-  play.focus_on(:row(index, to))
+  to = open.min_by(square => aiming.aim == :row(index, square)) else return
+  aiming.focus_on(:row(index, to))
 }

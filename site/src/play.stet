@@ -1,11 +1,11 @@
 // The state of play, and all that the player can do to it.
 import extra/undo
+import ./aiming
 import ./attempt { Attempt }
 import ./charted { Charted, longest_route }
 import ./draft { Draft, first_lack }
 import ./draft_state
 import ./game { Stroke }
-import ./hints { Hint, hint_for }
 import ./ledger_state
 import ./logbook_state
 import ./mooring
@@ -17,12 +17,6 @@ import ./turns { Turn, in_turn }
 import ./venue { Venue }
 
 var attempt = logbook_state.resume(mooring.venue)
-
-pub var chosen_boat = 0
-
-// The stroke that the player is thinking about.
-pub var aim: Stroke? = none
-pub var hint: Hint? = none
 var history = undo.History<Attempt>.new()
 
 pub live venue = @attempt.venue
@@ -39,7 +33,6 @@ pub live listing: Listing? = match @venue {
 pub live arrival = @attempt.arrival
 pub live scene = @attempt.scene
 pub live game = @scene.game
-pub live outcome = @aim.map(stroke => @scene.after(stroke))
 pub live can_undo = @history.can_undo() or not @game.strokes.is_empty()
 
 // It may have been removed in this tab or in another.
@@ -50,9 +43,9 @@ task leave_removed_reach {
 }
 
 fn show(place: Venue) {
-  forget_plans()
+  leave_position()
   @attempt = logbook_state.resume(place)
-  @chosen_boat = 0
+  aiming.choose_boat(0)
   @history.clear()
   mooring.move_to(place)
 }
@@ -64,7 +57,7 @@ pub fn visit(place: Venue) {
 }
 
 pub fn chart() {
-  forget_plans()
+  leave_position()
   draft_state.open(@venue.start().river)
   if @is_trial { show(copy mooring.venue) }
 }
@@ -76,33 +69,7 @@ pub fn try_draft() {
   draft_state.close()
 }
 
-pub fn choose_boat(boat: Int) {
-  if boat >= @game.river.boats.size { return }
-  @aim = none
-  @chosen_boat = boat
-}
-
 pub fn can_take(stroke: Stroke) -> Bool { @game.allows(stroke) and not @game.is_finished() }
-
-pub fn aim_at(stroke: Stroke) {
-  @aim = if can_take(stroke) { stroke } else { none }
-}
-
-// Aims at a stroke and gives its button the focus, so that Enter takes it.
-pub fn focus_on(stroke: Stroke) {
-  Window.focus(button_id(stroke))
-  aim_at(stroke)
-}
-
-pub fn button_id(stroke: Stroke) -> HtmlName {
-  :row(_, to) = stroke else return "hold-water"
-  "target-{to.x}-{to.y}"
-}
-
-// The pointer may leave one square after the keys have already aimed at another.
-pub fn look_away(stroke: Stroke) {
-  if @aim == stroke { @aim = none }
-}
 
 pub fn take_stroke(stroke: Stroke) {
   if not can_take(stroke) { return }
@@ -115,7 +82,7 @@ pub fn take_stroke(stroke: Stroke) {
 }
 
 fn advance(stroke: Stroke) {
-  forget_plans()
+  leave_position()
   @history.change(edit @attempt, it => it.play(stroke))
   log_attempt()
 }
@@ -164,7 +131,7 @@ fn finish_trial(turn: Turn, draft: Draft) {
 }
 
 pub fn take_back() {
-  forget_plans()
+  leave_position()
   if not @can_undo { return }
 
   // The history doesn't have the strokes that an attempt was resumed with.
@@ -174,7 +141,7 @@ pub fn take_back() {
 
 // This is a step like any other, so Undo brings the attempt back.
 pub fn rewind_to(keep: Int) {
-  forget_plans()
+  leave_position()
   if keep == @game.strokes.size { return }
   @history.change(edit @attempt, it => it.rewind_to(keep))
   log_attempt()
@@ -182,23 +149,8 @@ pub fn rewind_to(keep: Int) {
 
 pub fn restart() { rewind_to(0) }
 
-pub fn ask_for_hint() {
-  route = match @venue {
-    :thames(reach) => reach.best_route()
-    :listed(_) => @listing?.reach.route else return
-    :trial(_) => return
-  }
-
-  notice.clear()
-  @hint = hint_for(@game, route)
-  some(:try_next(stroke)) = @hint else return
-  if stroke is :row(boat, _) { choose_boat(boat) }
-  focus_on(stroke)
-}
-
 // An aim, a hint or a notice is only good for the position that it was made in.
-fn forget_plans() {
+fn leave_position() {
   notice.clear()
-  @aim = none
-  @hint = none
+  aiming.clear()
 }

@@ -1,4 +1,5 @@
 // The button for a stroke, which is an arrow or Hold water, and how it's aimed and taken.
+import ./aiming
 import ./game { Stroke }
 import ./keys
 import ./play
@@ -10,11 +11,11 @@ type Press = aims | takes
 pub view StrokeButton(stroke: Stroke, children: view(), ...button) {
   var press: Press? = none
 
-  fn only_aims(event: PointerEvent) -> Bool { event.touch and play.aim != stroke }
+  fn only_aims(event: PointerEvent) -> Bool { event.touch and aiming.aim != stroke }
 
   fn click(event: PointerEvent) {
     match @press.take() {
-      some(:aims) => play.aim_at(stroke)
+      some(:aims) => aiming.aim_at(stroke)
       // A short pull ends in a tap, on the arrow that has just appeared under the finger.
       none if event.touch => {}
       else => play.take_stroke(stroke)
@@ -22,14 +23,14 @@ pub view StrokeButton(stroke: Stroke, children: view(), ...button) {
   }
 
   <button
-    id={play.button_id(stroke)}
+    id={aiming.button_id(stroke)}
     on.pointerdown={@press = if only_aims(event) { :aims } else { :takes }}
     // A key may have ended the forecast while the finger was down.
     on.pointerup={if only_aims(event) { @press = :aims }}
-    on.pointerenter={if not event.touch { play.aim_at(stroke) }}
-    on.pointerleave={if not event.touch { play.look_away(stroke) }}
-    on.focus={play.aim_at(stroke)}
-    on.blur={play.look_away(stroke)}
+    on.pointerenter={if not event.touch { aiming.aim_at(stroke) }}
+    on.pointerleave={if not event.touch { aiming.look_away(stroke) }}
+    on.focus={aiming.aim_at(stroke)}
+    on.blur={aiming.look_away(stroke)}
     on.click={click(event)}
     on.keydown.enter.prevent={keys.confirm(event, stroke)}
     on.keyup.space.prevent={keys.confirm(event, stroke)}
