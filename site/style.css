@@ -16,6 +16,7 @@
 
 html, body { background: var(--paper) }
 h2, h3 { font-family: var(--font-heading) }
+.eyebrow { color: var(--muted-foreground); font-size: 0.72rem; letter-spacing: 0.08em; text-transform: uppercase }
 
 .family-alder { --family: #b5372f }
 .family-bulrush { --family: #5b43a8 }

@@ -7,6 +7,7 @@ import ./choices { Choices, TieOrder }
 import ./controls { Controls }
 import ./draft_state
 import ./draft_view { Squares, Toolbox }
+import ./heading { DraftHeading, Heading }
 import ./helm { Helm }
 import ./journey { Journey }
 import ./keys
@@ -18,10 +19,11 @@ import ./mooring
 import ./play
 import ./post
 import ./question { Question }
+import ./result { Result }
 import ./rulebook { Rulebook }
 import ./shelf_state
 import ./shelf_view { ShelfView }
-import ./tally { DraftHeading, Heading, Result, Tally }
+import ./tally { Tally }
 import ./turns
 
 // Whatever the player does, the ledger is only written for a finished attempt.
