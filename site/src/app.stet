@@ -114,8 +114,12 @@ view Page() {
 view Stage() {
   <div class="stage" tabindex="-1">
     <Board scene={play.scene} outcome={aiming.outcome} chosen_boat={aiming.chosen_boat}/>
-    if play.game.is_finished() {
-      <Result on.read_ledger={@shows_ledger = true} on.read_shelf={@shows_shelf = true}/>
+    if play.verdict is some(verdict) {
+      <Result
+        verdict={verdict}
+        on.read_ledger={@shows_ledger = true}
+        on.read_shelf={@shows_shelf = true}
+      />
     } else {
       <Helm/>
     }

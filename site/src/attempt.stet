@@ -1,16 +1,11 @@
 // A game together with the reach that it's played on, so that the two can't be mixed up.
+import ./charted { Charted }
 import ./game { Stroke, leads_to }
 import ./reaches { Reach }
 import ./scene { Scene }
-import ./shelf { Arrival }
 import ./venue { Venue }
 
-pub type Attempt {
-  pub readonly venue: Venue,
-  pub readonly scene: Scene,
-  // What "Your reaches" made of this finish. It's kept here so that it comes back with Undo.
-  pub arrival: Arrival? = none,
-}
+pub type Attempt { pub readonly venue: Venue, pub readonly scene: Scene }
   // The game was played from this reach's start, and its strokes are all that were taken.
   claim if @venue.start() returns start {
     start.strokes.is_empty() and leads_to(start, @scene.game)
@@ -28,14 +23,22 @@ pub fn Attempt.play(edit self, stroke: Stroke) {
   @scene = @scene.after(stroke)
 }
 
-// Takes back all but the first `keep` strokes.
-pub fn Attempt.rewind_to(edit self, keep: Int) {
+// The attempt as it was after its first `keep` strokes.
+pub fn Attempt.rewound_to(self, keep: Int) -> Attempt {
   require 0 <= keep <= @scene.game.strokes.size
-  claim @venue == old @venue and @scene.game.strokes == (old @scene.game.strokes)[..keep]
+  claim result.venue == @venue and result.scene.game.strokes == @scene.game.strokes[..keep]
 
   var earlier = Attempt(@venue)
   for stroke in @scene.game.strokes[..keep] { earlier.play(stroke) }
-  self = earlier
+  earlier
+}
+
+// A trial's game, as an attempt at the listed reach that has the same start.
+pub fn Attempt.listed_as(self, reach: Charted) -> Attempt {
+  proved require @venue is :trial(draft) and draft.plan == reach.plan
+  claim result.venue == :listed(reach) and result.scene == @scene
+
+  Attempt { venue: :listed(reach), scene: @scene }
 }
 
 // The ledger credits a reach with its adults and its cygnets, and those are the birds that were

@@ -7,6 +7,7 @@ import ./game { Stroke }
 import ./play
 import ./pull { Grip, Point, pulled_to }
 import ./river { Boat }
+import ./rowing
 import ./square { Square }
 import ./stroke_button { StrokeButton }
 
@@ -53,7 +54,7 @@ view BoatButton(index: Int, boat: Boat) {
     @grip = none
     stroke = @pulled.take() else return
     if aiming.aim != stroke { return }
-    if is_canceled { aiming.look_away(stroke) } else { play.take_stroke(stroke) }
+    if is_canceled { aiming.look_away(stroke) } else { rowing.take_stroke(stroke) }
   }
 
   <button

@@ -5,6 +5,7 @@ import ./chart { Direction }
 import ./draft_state
 import ./game { Stroke }
 import ./play
+import ./rowing
 
 pub type Order = choose(Int) | steer(Direction) | hold | take_back | restart | hint
 
@@ -51,7 +52,7 @@ fn press_to_row(event: KeyEvent) {
   match order {
     :choose(boat) => aiming.choose_boat(boat)
     :steer(direction) => steer(direction)
-    :hold => if not event.repeat { play.take_stroke(:hold) }
+    :hold => if not event.repeat { rowing.take_stroke(:hold) }
     :take_back => play.take_back()
     :restart => play.restart()
     :hint => aiming.ask_for_hint()
@@ -60,7 +61,7 @@ fn press_to_row(event: KeyEvent) {
 
 // For Enter or Space on a stroke's button. The forecast wins, in case the pointer has moved it.
 pub fn confirm(event: KeyEvent, stroke: Stroke) {
-  if not event.repeat { play.take_stroke(aiming.aim else stroke) }
+  if not event.repeat { rowing.take_stroke(aiming.aim else stroke) }
 }
 
 // Either end of a boat can turn sideways, so a second press aims the other end.

@@ -1,24 +1,27 @@
-// The state of play, and all that the player can do to it.
+// The attempt that's on show, its Undo, and the ways to go to another.
 import extra/undo
 import ./aiming
 import ./attempt { Attempt }
-import ./charted { Charted, longest_route }
-import ./draft { Draft, first_lack }
+import ./draft { first_lack }
 import ./draft_state
 import ./game { Stroke }
-import ./ledger_state
 import ./logbook_state
 import ./mooring
 import ./notice
 import ./reaches { reaches }
-import ./shelf { Arrival, Listing }
+import ./shelf { Listing }
 import ./shelf_state
-import ./turns { Turn, in_turn }
 import ./venue { Venue }
+import ./verdict { Verdict }
 
-var attempt = logbook_state.resume(mooring.venue)
-var history = undo.History<Attempt>.new()
+// An attempt, with its verdict if it's finished. Undo brings the two back together.
+data Position { attempt: Attempt, verdict: Verdict? = none }
 
+var position = resumed(mooring.venue)
+var history = undo.History<Position>.new()
+
+pub live attempt = @position.attempt
+pub live verdict = @position.verdict
 pub live venue = @attempt.venue
 pub live is_trial = @venue is :trial(_)
 pub live reach_index: Int? = reaches.find_where(reach => @venue == :thames(reach))
@@ -30,7 +33,6 @@ pub live listing: Listing? = match @venue {
   :trial(draft) => shelf_state.shelf.find(draft.plan)
 }
 
-pub live arrival = @attempt.arrival
 pub live scene = @attempt.scene
 pub live game = @scene.game
 pub live can_undo = @history.can_undo() or not @game.strokes.is_empty()
@@ -39,95 +41,67 @@ pub live can_undo = @history.can_undo() or not @game.strokes.is_empty()
 task leave_removed_reach {
   run while @venue is :listed(_) and @listing is none
 
-  show(:thames(reaches[0]))
+  start_at(resumed(:thames(reaches[0])))
 }
 
-fn show(place: Venue) {
-  leave_position()
-  @attempt = logbook_state.resume(place)
-  aiming.choose_boat(0)
-  @history.clear()
-  mooring.move_to(place)
-}
+pub fn visit(place: Venue) { go_to(resumed(place)) }
 
-pub fn visit(place: Venue) {
-  draft_state.close()
-  show(place)
-  mooring.save()
+// Goes to the reach that a trial has been listed as, with the finish still on show.
+pub fn visit_finish(finished: Attempt, verdict: Verdict) {
+  go_to(Position { attempt: finished, verdict })
 }
 
 pub fn chart() {
   leave_position()
   draft_state.open(@venue.start().river)
-  if @is_trial { show(copy mooring.venue) }
+  if @is_trial { start_at(resumed(mooring.venue)) }
 }
 
 pub fn try_draft() {
   draft = draft_state.shown else return
   if first_lack(draft.name, draft.plan) is some(lack) { return notice.say(lack.words()) }
-  show(:trial(draft))
+  start_at(resumed(:trial(draft)))
   draft_state.close()
+}
+
+fn resumed(place: Venue) -> Position { Position { attempt: logbook_state.resume(place) } }
+
+fn go_to(take first: Position) {
+  draft_state.close()
+  start_at(first)
+  mooring.save()
+}
+
+// Shows another attempt, with a history of its own.
+fn start_at(take first: Position) {
+  leave_position()
+  @position = first
+  @history.clear()
+  aiming.choose_boat(0)
+  mooring.move_to(copy @venue)
 }
 
 pub fn can_take(stroke: Stroke) -> Bool { @game.allows(stroke) and not @game.is_finished() }
 
-pub fn take_stroke(stroke: Stroke) {
-  if not can_take(stroke) { return }
-  if @venue is not :thames(_) and @game.after(stroke).is_finished() {
-    return finish_own_reach(copy @attempt, stroke)
-  }
-
-  advance(stroke)
-  if @venue is :thames(_) and @game.is_finished() { ledger_state.enter(copy @attempt) }
+// Makes and logs a step that leaves the attempt unfinished.
+pub fn advance(next: Attempt) {
+  step_to(Position { attempt: next })
+  log(next)
 }
 
-fn advance(stroke: Stroke) {
+pub fn show_finish(finished: Attempt, verdict: Verdict) {
+  step_to(Position { attempt: finished, verdict })
+}
+
+fn step_to(take next: Position) {
   leave_position()
-  @history.change(edit @attempt, it => it.play(stroke))
-  log_attempt()
-}
-
-// The last stroke waits for the tab's turn too, so that no finish is shown before it's entered.
-action finish_own_reach(before: Attempt, stroke: Stroke) {
-  queue if running
-
-  await in_turn(turn => {
-    if @attempt != before { return }
-
-    // This comes first, since a trial's finish mustn't be logged over a listed reach's attempt.
-    advance(stroke)
-    if before.venue is :listed(reach) {
-      mark = shelf_state.enter(turn, reach.plan, copy @game.strokes)
-      @attempt.arrival = mark.map(it => Arrival.again(it))
-    } else if before.venue is :trial(draft) {
-      finish_trial(turn, draft)
-    }
-  })
+  @history.record(replace(edit @position, next))
 }
 
 // Another tab may have gone elsewhere since, so this saves the mooring too.
-fn log_attempt() {
-  logbook_state.keep(copy @attempt)
-  if not @is_trial { mooring.save() }
-}
-
-fn finish_trial(turn: Turn, draft: Draft) {
-  if @game.strokes.size > longest_route { return }
-  reach =
-    Charted.checked(draft.name, draft.plan, @game.strokes) else panic("the trial isn't a finish")
-  reception = shelf_state.add(turn, reach)
-  if shelf_state.shelf.find(reach.plan)?.reach is some(listed) {
-    // The finish stays on show, but now as one of the listed reach.
-    visit(:listed(listed))
-    @attempt = Attempt(:listed(listed))
-    for stroke in reach.route { @attempt.play(stroke) }
-    _ = shelf_state.enter(turn, reach.plan, reach.route)
-
-    // If the list couldn't be saved, the draft is all that will outlast the page.
-    if shelf_state.is_saved { draft_state.discard_if_still(draft) }
-  }
-
-  @attempt.arrival = reception
+pub fn log(current: Attempt) {
+  logbook_state.keep(current)
+  if current.venue is not :trial(_) { mooring.save() }
 }
 
 pub fn take_back() {
@@ -135,16 +109,17 @@ pub fn take_back() {
   if not @can_undo { return }
 
   // The history doesn't have the strokes that an attempt was resumed with.
-  if not @history.undo(edit @attempt) { @attempt.rewind_to(@game.strokes.size - 1) }
-  log_attempt()
+  if not @history.undo(edit @position) {
+    @position = Position { attempt: @attempt.rewound_to(@game.strokes.size - 1) }
+  }
+
+  log(copy @attempt)
 }
 
 // This is a step like any other, so Undo brings the attempt back.
 pub fn rewind_to(keep: Int) {
   leave_position()
-  if keep == @game.strokes.size { return }
-  @history.change(edit @attempt, it => it.rewind_to(keep))
-  log_attempt()
+  if keep != @game.strokes.size { advance(@attempt.rewound_to(keep)) }
 }
 
 pub fn restart() { rewind_to(0) }

@@ -1,15 +1,12 @@
 // The card that says how a finish went.
 import ./chart { rows }
-import ./charted { longest_route }
-import ./commentary { against_mark, against_par }
 import ./heading { Title }
 import ./ledger_state
 import ./play
 import ./reaches { reaches }
-import ./shelf { Arrival, most_listed }
-import ./venue { Venue }
+import ./verdict { Verdict }
 
-pub view Result(on.read_ledger, on.read_shelf) {
+pub view Result(verdict: Verdict, on.read_ledger, on.read_shelf) {
   live strokes = play.game.strokes.size
 
   // The card keeps to the other bank from the last pens, so that they can be seen.
@@ -19,7 +16,7 @@ pub view Result(on.read_ledger, on.read_shelf) {
   <section class="result" class.low={@is_low} aria-label="Result">
     <Title eyebrow="{play.venue.title()} is counted" title="All up!"/>
     <p class="verdict">
-      "{play.game.counted.size.with_noun("bird", "birds")} in {@strokes} strokes, {judged(@strokes, play.venue, play.arrival)}."
+      "{play.game.counted.size.with_noun("bird", "birds")} in {@strokes} strokes, {verdict.words(@strokes)}."
     </p>
     <div class="row">
       <button on.click={play.restart()}>"Row it again"</button>
@@ -40,15 +37,4 @@ pub view Result(on.read_ledger, on.read_shelf) {
       }
     </div>
   </section>
-}
-
-fn judged(strokes: Int, venue: Venue, arrival: Arrival?) -> Text {
-  match (venue, arrival) {
-    (:thames(reach), _) => against_par(strokes, reach.par())
-    (_, some(:first)) => "which sets the mark"
-    (_, some(:again(mark))) => against_mark(strokes, mark)
-    (_, some(:no_room)) => "but your list is full at {most_listed} reaches, so this stays a draft"
-    (:trial(_), none) => "but it takes {longest_route} or fewer to be listed, so this stays a draft"
-    (:listed(_), none) => "but this reach has been removed"
-  }
 }

@@ -2,7 +2,7 @@
 import ./aiming
 import ./game { Stroke }
 import ./keys
-import ./play
+import ./rowing
 
 // A finger can't hover, so its first tap only aims. That's settled before the click, since the
 // focus comes first and aims too.
@@ -18,7 +18,7 @@ pub view StrokeButton(stroke: Stroke, children: view(), ...button) {
       some(:aims) => aiming.aim_at(stroke)
       // A short pull ends in a tap, on the arrow that has just appeared under the finger.
       none if event.touch => {}
-      else => play.take_stroke(stroke)
+      else => rowing.take_stroke(stroke)
     }
   }
 
