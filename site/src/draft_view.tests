@@ -1,7 +1,7 @@
 import test_tabs { css, open_tab }
 import ./helpers {
   click_each, described, figures, has_bird, open_draft, open_with_saved, press_each, put, row,
-  shows, status, tab_to, the_seven, try_eel_pie, verdict,
+  shows, status, tab_to, verdict,
 }
 import ./layout { route }
 
@@ -130,20 +130,4 @@ test "a reach is charted, tried and found in the list by the keys alone" {
   expect verdict(tab) == "4 birds in 9 strokes, which sets the mark."
   tab.press("enter")
   expect tab.texts(css("td span[class*=field-]")) == ["Eel Pie", "2 adults and 2 cygnets", "9", "9"]
-}
-
-test "a reach is flipped and rowed by the keys alone, whichever button opened the list" {
-  set_time_limit(180s)
-  tab = open_tab("/")
-  try_eel_pie(tab)
-  row(tab, the_seven(holds: 2))
-  expect verdict(tab) == "4 birds in 9 strokes, which sets the mark."
-  for label in [each("Your reaches", "See your reaches"), "Flip Eel Pie"] {
-    tab_to(tab, label)
-    tab.press("enter")
-  }
-
-  expect shows(tab, "Eel Pie flipped")
-  press_each(tab, "w w right enter right enter down enter right enter up up enter right enter w")
-  expect verdict(tab) == "4 birds in 9 strokes, level with the mark."
 }

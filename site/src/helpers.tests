@@ -8,7 +8,7 @@ import ./layout { route }
 import ./link
 import ./plan { Plan, Surface, Tool }
 import ./reaches { reaches }
-import ./shelf { Shelf }
+import ./shelf { Arrival, Shelf }
 import ./square { square }
 
 pub const pond = """
@@ -211,7 +211,10 @@ pub fn verdict(tab: BrowserTab) -> Text {
 // The list once these have been listed, the first of them first.
 pub fn shelf_of(listed: [Charted]) -> Shelf {
   var shelf = Shelf()
-  for reach in listed { expect shelf.add(reach) == :first }
+  for reach in listed {
+    expect shelf.add(reach) == Arrival { reach, earlier_mark: none }
+  }
+
   shelf
 }
 

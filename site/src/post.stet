@@ -29,11 +29,11 @@ pub action open_link(fragment: Text) {
 }
 
 fn take_in(turn: Turn, reach: Charted) {
-  _ = shelf_state.add(turn, reach)
-  if shelf_state.shelf.find(reach.plan) is some(listing) {
-    play.visit(:listed(listing.reach))
-    mooring.pin()
-  } else {
+  arrival = shelf_state.add(turn, reach) else {
     notice.say("Your list is full at {most_listed} reaches. Remove one, and open the link again.")
+    return
   }
+
+  play.visit(:listed(arrival.reach))
+  mooring.pin()
 }

@@ -44,10 +44,9 @@ fn finish_trial(turn: Turn, finished: Attempt, draft: Draft) {
   route = finished.scene.game.strokes
   if route.size > longest_route { return play.show_finish(finished, :too_long) }
   reach = Charted.checked(draft.name, draft.plan, route) else panic("the trial isn't a finish")
-  arrival = shelf_state.add(turn, reach)
-  listing = shelf_state.shelf.find(reach.plan) else return play.show_finish(finished, :no_room)
-  verdict: Verdict = if arrival is :again(mark) { :against_mark(mark) } else { :sets_mark }
-  play.visit_finish(finished.listed_as(listing.reach), verdict)
+  arrival = shelf_state.add(turn, reach) else return play.show_finish(finished, :no_room)
+  verdict = arrival.earlier_mark.map(it => Verdict.against_mark(it)) else :sets_mark
+  play.visit_finish(finished.listed_as(arrival.reach), verdict)
   _ = shelf_state.enter(turn, reach.plan, route)
 
   // If the list couldn't be saved, the draft is all that will outlast the page.

@@ -79,40 +79,42 @@ pub fn Shelf.reach_for(self, key: Str) -> Charted? {
   @listings.first_where(it => it.reach.plan.key() == key)?.reach
 }
 
-// A reach was new, was already listed with this mark, or was refused.
-pub type Arrival = first | again(mark: Int) | no_room
+// A reach as it's now listed. One that was listed already has its earlier name, and had
+// `earlier_mark`.
+pub data Arrival { reach: Charted, earlier_mark: Int? }
 
-pub fn Shelf.add(edit self, reach: Charted) -> Arrival {
+// This is none, and nothing changes, if there's no room.
+pub fn Shelf.add(edit self, reach: Charted) -> Arrival? {
   spec before = old @listings
   claim if (old self).place_of(reach.plan) is some(i) {
-    result == :again(before[i].reach.route.size)
+    result == Arrival { reach: @listings[i].reach, earlier_mark: before[i].reach.route.size }
       and @listings == before.with_item_at(i, @listings[i])
       and has_lower_mark(@listings[i].reach, before[i].reach, reach.route)
       and @listings[i].best == before[i].best
   } else if before.size < 30 {
-    result == :first
+    result == Arrival { reach, earlier_mark: none }
       and @listings[0].reach == reach
       and @listings[0].best is none
       and @listings[1..] == before
   } else {
-    result == :no_room and identical(self, old self)
+    result is none and identical(self, old self)
   }
 
-  claim result == :no_room or not @is_salvaged
+  claim result is none or not @is_salvaged
 
   place = @place_of(reach.plan)
-  if place is none and @listings.size == most_listed { return :no_room }
+  if place is none and @listings.size == most_listed { return none }
   @is_salvaged = false
   i = place else {
     @listings.insert(0, Listing { reach, best: none })
-    return :first
+    return Arrival { reach, earlier_mark: none }
   }
 
   var kept = @listings[i].reach
-  mark = kept.mark()
+  earlier_mark = kept.mark()
   kept.take_lower_mark(reach)
   @listings[i] = Listing { reach: kept, best: @listings[i].best }
-  :again(mark)
+  Arrival { reach: kept, earlier_mark }
 }
 
 // Listing a reach's flip leaves that reach's own name, mark and best.

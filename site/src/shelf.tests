@@ -10,8 +10,9 @@ test "a reach that arrives again keeps its place and name, and takes the lower m
   plan = eel_pie().plan
   expect shelf.enter(plan, the_seven(holds: 70)) == 9 and shelf.find(plan)?.best == 77
   expect shelf.enter(plan, the_seven(holds: 1)) == 9
-  expect shelf.add(eel_pie(mark: 7, name: "Ait")) == :again(8)
-  expect shelf.add(eel_pie()) == :again(7) and shelf.enter(plan, the_seven(holds: 2)) == 7
+  expect shelf.add(eel_pie(mark: 7, name: "Ait"))
+    == Arrival { reach: eel_pie(mark: 7), earlier_mark: 8 }
+  expect shelf.add(eel_pie())?.earlier_mark == 7 and shelf.enter(plan, the_seven(holds: 2)) == 7
   expect lines(shelf) == [("Backwater 0", 4, none), ("Eel Pie", 7, 8)]
 }
 
@@ -19,16 +20,17 @@ test "a tie keeps the earlier route" {
   reach = backwater(0)
   (early, late) = (route("hold 1:e4 1:f4 1:g4 hold"), route("1:e4 hold 1:f4 1:g4 hold"))
   var shelf = shelf_of([Charted.checked("Early", reach.plan, early) else panic("no finish")])
-  expect shelf.add(Charted.checked("Late", reach.plan, late) else panic("no finish")) == :again(5)
+  expect shelf.add(Charted.checked("Late", reach.plan, late) else panic("no finish"))?.earlier_mark
+    == 5
   expect shelf.enter(reach.plan, late) == 5 and shelf.listings[0].reach.route == early
 }
 
 test "a full shelf refuses only a new reach, and a removed one isn't brought back by a finish" {
   var shelf = shelf_of(List.filled_by(30, backwater))
-  expect shelf.add(eel_pie()) == :no_room and shelf.add(backwater(3)) == :again(4)
+  expect shelf.add(eel_pie()) is none and shelf.add(backwater(3))?.earlier_mark == 4
   shelf.remove(backwater(3).plan)
   expect shelf.enter(backwater(3).plan, backwater(3).route) is none
-  expect shelf.add(eel_pie()) == :first
+  expect shelf.add(eel_pie()) == Arrival { reach: eel_pie(), earlier_mark: none }
 }
 
 test "a damaged entry loses only itself" {

@@ -13,7 +13,8 @@ pub live shelf = @saved_shelf.value
 pub live is_damaged = @saved_shelf.is_unreadable or @shelf.is_salvaged
 pub live is_saved = not @saved_shelf.has_failed
 
-pub fn add(_turn: Turn, reach: Charted) -> Arrival { @saved_shelf.change(it => it.add(reach)) }
+// This is none if there's no room.
+pub fn add(_turn: Turn, reach: Charted) -> Arrival? { @saved_shelf.change(it => it.add(reach)) }
 
 // Returns the mark as it stood before this finish.
 pub fn enter(_turn: Turn, plan: Plan, route: [Stroke]) -> Int? {

@@ -4,14 +4,13 @@ import extra/data_table { column }
 import widgets/dialog
 import ./charted { Charted }
 import ./commentary { adults_and_cygnets, left_out }
-import ./draft_state
-import ./mooring
+import ./flip { Refusal, visit_flipped }
 import ./play
 import ./post
 import ./question
 import ./shelf { Listing, most_listed }
 import ./shelf_state
-import ./turns { Turn, in_turn }
+import ./turns { in_turn }
 
 // `id` is the plan's key, since names may repeat.
 pub data Line { name: Text, birds: Text, mark: Int, best: Int?, id: Text }
@@ -55,22 +54,7 @@ task withdraw_question {
 data Copied { name: Text, address: Text, is_on_clipboard: Bool }
 
 // What came of the last press of Copy link or Flip.
-type Report = copied(Copied) | no_room | no_finish(name: Text)
-
-// Lists the flipped reach and shows it, or says why not.
-fn visit_flipped(turn: Turn, reach: Charted) -> Report? {
-  // It saves neither the draft, nor a best, nor an attempt.
-  claim never uses Storage.set except [shelf_state.add, draft_state.close, mooring.save]
-
-  flipped = reach.flipped()
-  if flipped is some(it) { _ = shelf_state.add(turn, it) }
-
-  // Even if this route is no use upside down, the flipped reach may be listed with another.
-  listing = shelf_state.shelf.find(reach.plan.flipped())
-    else return if flipped is none { :no_finish(reach.name) } else { :no_room }
-  play.visit(:listed(listing.reach))
-  none
-}
+type Report = copied(Copied) | refused(Refusal)
 
 pub view ShelfView(on.close) {
   var report: Report? = none
@@ -102,12 +86,12 @@ pub view ShelfView(on.close) {
   action flip(reach: Charted) {
     skip if running
 
-    await in_turn(turn => @report = visit_flipped(turn, reach))
+    await in_turn(turn => @report = visit_flipped(turn, reach).map(it => Report.refused(it)))
     if @report is none { on.close() }
   }
 
   task forget_full_list {
-    run while @report is some(:no_room) and @lines.size < most_listed
+    run while @report is some(:refused(:no_room)) and @lines.size < most_listed
 
     @report = none
   }
@@ -165,10 +149,10 @@ view Reported(report: Report) {
       }
       <input readonly value={copied.address}/>
     </label>
-    :no_room => <p class="danger">
+    :refused(:no_room) => <p class="danger">
       "Your list is full at {most_listed} reaches. Remove one, and flip it again."
     </p>
-    :no_finish(name) => <p class="danger">
+    :refused(:no_finish(name)) => <p class="danger">
       "{name} can't be flipped. Upside down, a bird settles a tie another way, and the mark's route doesn't finish."
     </p>
   }
