@@ -5,7 +5,6 @@ import ./chart { Direction, all_squares }
 import ./draft { Draft }
 import ./notice
 import ./plan { Tool }
-import ./question
 import ./river { River }
 import ./square { Square }
 
@@ -28,6 +27,7 @@ pub var cursor = Square { x: 0, y: 0 }
 
 // The draft, while it's on show.
 pub live shown: Draft? = if @saved_is_open.value { @saved_draft.value } else { none }
+pub live edition = @saved_edition.value
 pub live can_undo = @history.can_undo()
 
 // Undo would erase the other tab's work.
@@ -86,26 +86,15 @@ pub fn take_back() {
   save(draft)
 }
 
-pub action ask_to_discard(click: PointerEvent) {
-  skip if running
-
-  (draft, edition) = (copy @shown, copy @saved_edition.value)
-  is_yes =
-    await question.ask(click, "Discard your draft?", "Undo won't bring it back.", "Discard it")
-  if is_yes and newest() == draft and @saved_edition.value == edition { discard() }
-}
-
-// The question is only about the draft as it was when it was asked.
-task withdraw_question {
-  restart on @shown, @saved_edition.value
-
-  ask_to_discard.stop()
-}
-
 fn discard() {
   @history.clear()
   save(none)
   close()
+}
+
+// Another tab may have changed the draft since Discard asked about this edition of it.
+pub fn discard_edition(asked_about: Draft?, number: u32) {
+  if newest() == asked_about and @edition == number { discard() }
 }
 
 // Another tab may have charted on since the trial began, and that work stays.

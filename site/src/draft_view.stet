@@ -6,6 +6,7 @@ import ./draft_state
 import ./notice
 import ./plan { Plan, Surface, Tool }
 import ./play
+import ./question
 import ./river { Family }
 import ./square { Square }
 
@@ -78,7 +79,7 @@ pub view Toolbox(name: Str) {
       <button disabled={not draft_state.can_undo} on.click={draft_state.take_back()}>
         <Icon name={icons.undo_2}/>"Undo"
       </button>
-      <button on.click={draft_state.ask_to_discard(event)}>
+      <button on.click={question.ask_to_discard(event)}>
         <Icon name={icons.trash_2}/>"Discard"
       </button>
     </div>

@@ -27,30 +27,6 @@ fn line_for(listing: Listing) -> Line {
   }
 }
 
-var asked_about: Charted? = none
-
-action ask_to_remove(click: PointerEvent, reach: Charted) {
-  skip if running
-
-  @asked_about = reach
-  is_yes = await question.ask(
-    click,
-    "Remove {reach.name}?",
-    "Your best and any unfinished attempt there will be forgotten too.",
-    "Remove it",
-  )
-  @asked_about = none
-  if is_yes { await in_turn(turn => shelf_state.remove(turn, reach)) }
-}
-
-// Another tab may remove the reach meanwhile.
-task withdraw_question {
-  run while @asked_about is some(reach) and not shelf_state.shelf.lists(reach)
-
-  ask_to_remove.stop()
-  @asked_about = none
-}
-
 data Copied { name: Text, address: Text, is_on_clipboard: Bool }
 
 // What came of the last press of Copy link or Flip.
@@ -125,7 +101,10 @@ pub view ShelfView(on.close) {
               <button aria-label="Copy link to {line.name}" on.click={copy_link(reach)}>
                 "Copy link"
               </button>
-              <button aria-label="Remove {line.name}" on.click={ask_to_remove(event, reach)}>
+              <button
+                aria-label="Remove {line.name}"
+                on.click={question.ask_to_remove(event, reach)}
+              >
                 "Remove"
               </button>
             </div>
