@@ -41,6 +41,8 @@ fn finish_listed(turn: Turn, finished: Attempt, reach: Charted) {
 
 // This isn't logged, so a reach that was already listed keeps its unfinished attempt.
 fn finish_trial(turn: Turn, finished: Attempt, draft: Draft) {
+  proved require finished.venue == :trial(draft)
+
   route = finished.scene.game.strokes
   if route.size > longest_route { return play.show_finish(finished, :too_long) }
   reach = Charted.checked(draft.name, draft.plan, route) else panic("the trial isn't a finish")

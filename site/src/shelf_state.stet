@@ -14,7 +14,11 @@ pub live is_damaged = @saved_shelf.is_unreadable or @shelf.is_salvaged
 pub live is_saved = not @saved_shelf.has_failed
 
 // This is none if there's no room.
-pub fn add(_turn: Turn, reach: Charted) -> Arrival? { @saved_shelf.change(it => it.add(reach)) }
+pub fn add(_turn: Turn, reach: Charted) -> Arrival? {
+  claim if result is some(it) { it.reach.plan == reach.plan }
+
+  @saved_shelf.change(it => it.add(reach))
+}
 
 // Returns the mark as it stood before this finish.
 pub fn enter(_turn: Turn, plan: Plan, route: [Stroke]) -> Int? {
