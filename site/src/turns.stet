@@ -18,50 +18,70 @@ const longest_turn = 10s
 // Nothing can change the list without one of these.
 pub check Turn {}
 
-var last_ticket = 0
-var last_served = 0
-
-// Runs `work` once, when it's this tab's turn.
+// Runs `work` once, when it's this tab's turn. Without locks there are no turns, so that's at once.
 pub fn in_turn(work: fn(Turn)) {
-  // A page that's served by plain http has no locks.
-  if not navigator.supports("locks") { return await work(Turn {}) }
+  loop {
+    match await try_for_turn(work) {
+      :worked => return
+      :missed => continue
+      :no_locks => return await work(Turn {})
+    }
+  }
+}
+
+// How a try for a turn ended. The work was run in the first case, and in no other.
+type Outcome = worked | missed | no_locks
+
+// Another tab may break the lock before the work or after it, and the request fails alike. To tell
+// which it was, each try takes the next ticket, and that's marked as served when its work begins.
+// These can't be locals, since the closure that's run under the lock can't change one.
+var last_ticket = 0
+var served_ticket = 0
+
+fn try_for_turn(work: fn(Turn)) -> Outcome {
+  // A page that's served by plain http has none.
+  if not navigator.supports("locks") { return :no_locks }
 
   @last_ticket += 1
-  ticket = @last_ticket
-  loop {
-    heard = saves_heard()
-    options = LockOptions(signal: AbortSignal.timeout(longest_turn.ms()))
-    _ = await navigator.locks.request(list_key, options, _ => {
-      await catch_up()
-      before = Storage.get(:local, list_key)
-      @last_served = ticket
-      await work(Turn {})
-      if Storage.get(:local, list_key) != before { await announce_save() }
-    }) catch e {
-      if @last_served == ticket { return }
-      match e.name {
-        "TimeoutError" => if saves_heard() == heard { await break_lock() }
-        "AbortError" => {}                  // This tab was the frozen one.
-        else => return await work(Turn {})  // Where storage is blocked, so are locks.
-      }
-
-      continue
-    }
-
-    return
+  (ticket, saves_before) = (@last_ticket, saves_heard())
+  options = LockOptions(signal: AbortSignal.timeout(longest_turn.ms()))
+  _ = await navigator.locks.request(list_key, options, _ => {
+    await catch_up()
+    list_before = Storage.get(:local, list_key)
+    @served_ticket = ticket
+    await work(Turn {})
+    if Storage.get(:local, list_key) != list_before { await announce_save() }
+  }) catch e {
+    if @served_ticket == ticket { return :worked }
+    return await after_failure(e, saves_before)
   }
+
+  :worked
+}
+
+// For a request that failed before its work began.
+fn after_failure(error: BrowserError, saves_before: Int) -> Outcome {
+  match error.name {
+    // If a save was heard during the wait, there's only a long line, and no tab is frozen.
+    "TimeoutError" => if saves_heard() == saves_before { await break_lock() }
+    "AbortError" => {}        // This tab was the frozen one.
+    else => return :no_locks  // Where storage is blocked, so are locks.
+  }
+
+  :missed
 }
 
 fn break_lock() {
   _ = await navigator.locks.request(list_key, LockOptions(steal: true), _ => {}) catch _ {}
 }
 
-// A number that can't be read starts again.
+// The number of the last save that this tab has heard of. One that can't be read starts again.
 fn saves_heard() -> Int {
   number = Storage.get(:local, number_key)?.to_int() else return 0
   u32.of(number) else 0
 }
 
+// Waits until this tab has heard of the newest save that's announced.
 fn catch_up() {
   locks = (await navigator.locks.query()).held else []
   newest =
