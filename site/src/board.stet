@@ -4,7 +4,7 @@ import ./forecast
 import ./pieces { Skiff, Swan }
 import ./plan { Plan }
 import ./river { Bird, Boat }
-import ./scene { Scene }
+import ./scene { Scene, first_degrees, first_faces_left }
 import ./scenery { Scenery }
 import ./shapes { center_x, center_y, middle_of, outline }
 import ./square { Square }
@@ -28,17 +28,12 @@ pub view DraftBoard(plan: Plan) {
   <Picture chart={plan.chart()}>
     for i, berth in plan.boats key (berth.corner.x, berth.corner.y) {
       <BoatAt boat={berth.boat()}>
-        <Skiff
-          number={i + 1}
-          degrees={if berth.is_upright { 90 } else { 0 }}
-          strokes={0}
-          is_chosen={false}
-        />
+        <Skiff number={i + 1} degrees={first_degrees(berth.boat())} strokes={0} is_chosen={false}/>
       </BoatAt>
     }
     for (bird, place) in plan.birds() key (place.x, place.y) {
       <BirdAt bird={bird} place={place}>
-        <Swan bird={bird} faces_left={bird.number == 2} is_counted={false}/>
+        <Swan bird={bird} faces_left={first_faces_left(bird)} is_counted={false}/>
       </BirdAt>
     }
   </Picture>

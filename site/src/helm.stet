@@ -4,6 +4,7 @@ import icons { Icon }
 import ./aiming
 import ./chart { Direction }
 import ./game { Stroke }
+import ./plan { berth_of }
 import ./play
 import ./pull { Grip, Point, pulled_to }
 import ./river { Boat }
@@ -27,8 +28,9 @@ pub view Helm() {
 view BoatButton(index: Int, boat: Boat) {
   var grip: Grip? = none
   var pulled: Stroke? = none
-  live corner = Square { x: min(boat.bow.x, boat.stern.x), y: min(boat.bow.y, boat.stern.y) }
-  live wide = if boat.bow.y == boat.stern.y { 2 } else { 1 }
+  live berth = berth_of(boat)
+  live corner = @berth.corner
+  live wide = if @berth.is_upright { 1 } else { 2 }
   live tall = 3 - @wide
 
   fn grab(event: PointerEvent) {

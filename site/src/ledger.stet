@@ -1,7 +1,7 @@
 // The year's record: the fewest strokes that each reach has been counted in.
 import json { Json }
 import ./attempt { Attempt }
-import ./commentary { against_par }
+import ./commentary { adults_and_cygnets, against_par }
 import ./reaches { Reach, reaches }
 import ./salvage
 
@@ -138,6 +138,6 @@ pub fn Totals.verdict(self) -> Text {
     return "Nothing is entered yet. Count a reach, and it will appear here."
   }
 
-  birds = "{@adults.with_noun("adult", "adults")} and {@cygnets.with_noun("cygnet", "cygnets")}"
+  birds = adults_and_cygnets(@adults, @cygnets)
   "{birds}, counted in {@strokes} strokes against a par of {@par}: {against_par(@strokes, @par)}."
 }

@@ -45,7 +45,7 @@ pub fn Berth.boat(self) -> Boat {
   }
 }
 
-fn berth_of(boat: Boat) -> Berth {
+pub fn berth_of(boat: Boat) -> Berth {
   Berth {
     corner: Square { x: min(boat.bow.x, boat.stern.x), y: min(boat.bow.y, boat.stern.y) },
     is_upright: boat.bow.x == boat.stern.x,

@@ -1,6 +1,6 @@
 // A game, with what the picture needs to show how it got there.
 import ./commentary
-import ./river { Boat }
+import ./river { Bird, Boat }
 import ./pens { family_pen }
 import ./game { Game, Stroke, is_step }
 import ./reactions { Reaction, shows_best_choice, tells_each_move }
@@ -19,10 +19,19 @@ pub type Scene {
 pub fn Scene.new(game: Game) -> Scene {
   Scene {
     game,
-    boat_degrees: game.river.boats.map(boat => if boat.bow.y == boat.stern.y { 0 } else { 90 }),
-    faces_left: game.river.birds.map(bird => bird.number == 2),
+    boat_degrees: game.river.boats.map(first_degrees),
+    faces_left: game.river.birds.map(first_faces_left),
   }
 }
+
+// How a boat is turned until it's rowed.
+pub fn first_degrees(boat: Boat) -> Int {
+  if boat.bow.y == boat.stern.y { 0 } else { 90 }
+}
+
+// Which way a bird faces until it swims. A family's second bird faces the other way from the rest,
+// so that they don't all look alike. No rule depends on it.
+pub fn first_faces_left(bird: Bird) -> Bool { bird.number == 2 }
 
 pub fn Scene.after(self, stroke: Stroke) -> Scene {
   claim is_step(@game, stroke, result.game)
