@@ -18,6 +18,17 @@ html, body { background: var(--paper) }
 h2, h3 { font-family: var(--font-heading) }
 .eyebrow { color: var(--muted-foreground); font-size: 0.72rem; letter-spacing: 0.08em; text-transform: uppercase }
 
+/* This grid lies exactly over the chart's squares, inside the picture's margins. */
+.over-river {
+  position: absolute;
+  inset: calc(100% * 50 / 700) calc(100% * 40 / 1080);
+  display: grid;
+  grid-template: repeat(6, minmax(0, 1fr)) / repeat(10, minmax(0, 1fr));
+}
+
+.outlined-buttons button:not(.primary) { border: 1px solid var(--rule); background: var(--sheet) }
+.outlined-buttons button:not(.primary):enabled:hover { border-color: var(--muted-foreground) }
+
 .family-alder { --family: #b5372f }
 .family-bulrush { --family: #5b43a8 }
 .family-clover { --family: #256b35 }

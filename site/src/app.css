@@ -33,7 +33,7 @@ aside { grid-area: aside; display: grid; align-content: start; gap: 0.75rem }
   main { grid-template: "header" "journey" "heading" "table" "aside" / minmax(0, 44rem); padding-inline: 0.6rem }
 }
 
-/* The four buttons have to share one line. */
+/* The header's buttons have to share one line. */
 @media (width < 64rem) {
   header { column-gap: 0 }
   header button { font-size: 0.8rem }

@@ -2,8 +2,6 @@
 p { flex: 1 1 18rem; align-content: center; min-height: 2.1rem; font: 1.1rem/1.15 var(--font-heading) }
 .link { font: inherit; text-decoration: underline }
 .row { --gap: 0.4rem }
-.row button:not(.primary) { border: 1px solid var(--rule); background: var(--sheet) }
-.row button:not(.primary):enabled:hover { border-color: var(--muted-foreground) }
 .primary { position: relative; touch-action: manipulation }
 
 /* It turns gold as an aimed arrow does. The tag takes no room, so nothing moves between two taps. */

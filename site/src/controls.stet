@@ -10,7 +10,7 @@ pub view Controls(is_by_touch: Bool) {
 
   <div class="controls">
     <p role="status"><News/></p>
-    <div class="row">
+    <div class="row outlined-buttons">
       <StrokeButton
         stroke={:hold}
         class="primary"

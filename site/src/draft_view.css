@@ -1,11 +1,3 @@
-/* This grid lies exactly over the chart's squares, as the helm does. */
-.squares {
-  position: absolute;
-  inset: calc(100% * 50 / 700) calc(100% * 40 / 1080);
-  display: grid;
-  grid-template: repeat(6, minmax(0, 1fr)) / repeat(10, minmax(0, 1fr));
-}
-
 button { touch-action: manipulation }
 .squares button { min-width: 0; min-height: 0; padding: 0; border-radius: 0; background: none; box-shadow: inset 0 0 0 0.5px #12302a30; cursor: pointer }
 .squares button:focus-visible { outline: 3px solid var(--gold); outline-offset: -3px; box-shadow: 0 0 0 2px var(--ink) }
@@ -15,8 +7,6 @@ button { touch-action: manipulation }
 }
 
 .toolbox { display: flex; flex-wrap: wrap; align-content: start; gap: 0.4rem }
-.toolbox button:not(.primary) { border: 1px solid var(--rule); background: var(--sheet) }
-.toolbox button:not(.primary):enabled:hover { border-color: var(--muted-foreground) }
 input { flex: 9 1 9rem; width: auto; min-width: 0; background: var(--sheet) }
 .row { --gap: 0.25rem; flex: auto }
 .row button { flex: auto; padding-inline: 0.4rem }

@@ -15,7 +15,7 @@ pub view Squares(plan: Plan) {
   live occupants = occupants_of(plan)
 
   <DraftBoard plan={plan}/>
-  <div class="squares" role="group" aria-label="Squares">
+  <div class="squares over-river" role="group" aria-label="Squares">
     for i, square in all_squares key i {
       surface = plan.surfaces[i].title
       <button
@@ -40,7 +40,7 @@ fn occupants_of(plan: Plan) -> Map<Square, Text> {
 }
 
 pub view Toolbox(name: Str) {
-  <div class="toolbox">
+  <div class="toolbox outlined-buttons">
     <div class="tools" role="group" aria-label="Tools">
       for surface in Surface.all {
         <ToolButton tool={:paint(surface)} label={surface.title} class="surface-{surface.name}"/>

@@ -1,11 +1,3 @@
-/* This grid lies exactly over the chart's squares, inside the picture's margins. */
-.helm {
-  position: absolute;
-  inset: calc(100% * 50 / 700) calc(100% * 40 / 1080);
-  display: grid;
-  grid-template: repeat(6, minmax(0, 1fr)) / repeat(10, minmax(0, 1fr));
-}
-
 button { min-width: 0; min-height: 0; padding: 0; border-radius: 1.5cqw; background: none; cursor: pointer }
 button:focus-visible { outline: 2px solid #fff; outline-offset: -2px }
 

@@ -13,7 +13,7 @@ import ./square { Square }
 import ./stroke_button { StrokeButton }
 
 pub view Helm() {
-  <div class="helm">
+  <div class="helm over-river">
     for i, boat in play.game.river.boats key i {
       <BoatButton index={i} boat={boat}/>
       if i == aiming.chosen_boat {
