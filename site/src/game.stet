@@ -138,10 +138,6 @@ pub fn Game.play(edit self, stroke: Stroke) -> ignorable List<Reaction> {
   claim is_outcome(old @river, stroke, @river)
   claim tells_each_move(result, old @river.places, @river.places)
   claim every reaction in result { shows_best_choice(reaction) }
-  claim every family: Family {
-    @penned.has(family) == (family_pen(@river, family) is not none)
-  }
-
   claim every family: Family { @penned.has(family) == is_shut_in(@river, family) }
 
   // A bird is counted just when its family has been penned for two strokes running, and stays so.

@@ -66,7 +66,8 @@ pub fn open_water(river: River, from: Square) -> Square {
     }
   }
 
-  // A startled bird never ends up nearer to the boats, and never leaps across the river.
+  // A startled bird never ends up nearer to the boats, and never leaps across the river. That
+  // follows from the claims above, but without it `startle_adults` is only proved by a long search.
   claim clearance(river, result) >= clearance(river, from) and from.steps_to(result) <= 2
 
   best_square(river, from, square => clearance(river, square))
